@@ -1,0 +1,19 @@
+# Notes
+
+## Open questions about the spec
+- **Where do "full daylight" and "full night" begin?** We chose a sun at least 6° above the horizon
+  (the end of the golden hour), and at least 18° below it (the end of astronomical twilight).
+- **Do the "expected" sunrises and sunsets include those already past?** We chose no: the map comes
+  with those from the given time on. The whole flight's list has a call of its own.
+- **Is a sunrise the one seen from the cabin, or from the ground below?** We chose the cabin, where
+  it comes about a quarter of an hour earlier. The map shows the light on the ground.
+- **Which window is it while the aircraft stands still?** A route doesn't say which way it's parked,
+  so such a sunrise or sunset is reported with no window.
+
+## Rules that must always hold
+1. Where it's full daylight, the map is exactly the day picture.
+2. Where it's full night, the map is exactly the night picture.
+3. The fast shading is never more than one color level from the plain version.
+4. Sunrises and sunsets alternate, in order of time, even across the date line.
+5. I'm told of every sunrise and sunset on my flight, and of none that doesn't happen.
+6. If I look out of the side that I'm told, the sun is on that side.
