@@ -1,0 +1,42 @@
+// Places on the Earth, which is taken to be a sphere.
+//
+// Geometry is done on vectors, which have no seam at the date line and nothing special at a pole.
+
+// Degrees north of the equator.
+pub type Latitude = F64 where -90.0 <= it <= 90.0
+
+// Degrees east of Greenwich.
+pub type Longitude = F64 where -180.0 <= it <= 180.0
+
+pub data Place { latitude: Latitude, longitude: Longitude }
+
+// From the Earth's center, x points to 0°N 0°E, y to 0°N 90°E, and z to the North Pole.
+pub data Vector { x: F64, y: F64, z: F64 }
+
+// Returns the unit vector that points straight up at a latitude and longitude, given in degrees.
+pub fn up_at(latitude: F64, longitude: F64) -> Vector {
+  north = latitude.to_radians()
+  east = longitude.to_radians()
+  Vector { x: north.cos() * east.cos(), y: north.cos() * east.sin(), z: north.sin() }
+}
+
+// Returns the place that a vector points to.
+pub fn Vector.place(self) -> Place {
+  Place { latitude: @z.atan2(@x.hypot(@y)).to_degrees(), longitude: @y.atan2(@x).to_degrees() }
+}
+
+pub fn Vector.dot(self, other: Vector) -> F64 { @x * other.x + @y * other.y + @z * other.z }
+
+pub fn Vector.cross(self, other: Vector) -> Vector {
+  Vector {
+    x: @y * other.z - @z * other.y,
+    y: @z * other.x - @x * other.z,
+    z: @x * other.y - @y * other.x,
+  }
+}
+
+pub fn Vector.length(self) -> F64 { @dot(self).sqrt() }
+
+// Returns the angle between two vectors, in radians. Unlike an arccosine, this stays accurate when
+// they're nearly parallel.
+pub fn Vector.angle_to(self, other: Vector) -> F64 { @cross(other).length().atan2(@dot(other)) }
