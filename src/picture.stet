@@ -1,0 +1,40 @@
+// A picture of the whole world, with evenly spaced latitudes and longitudes. Its top edge is the
+// North Pole, and its left and right edges are the date line.
+
+// The pixels go row by row from the top left, and each is 0xAARRGGBB.
+pub data Picture { width: Size, height: Size, pixels: List<u32> }
+  where pixels.size == width * height
+
+pub type PictureError = wrong_pixel_count(width: Int, height: Int, count: Int) | different_sizes
+
+PictureError is Shown {
+  fn text(self) -> Text {
+    match self {
+      :wrong_pixel_count(width, height, count) => {
+        "a picture of {width} by {height} can't have {count} pixels"
+      }
+      :different_sizes => "the day and night pictures have different sizes"
+    }
+  }
+}
+
+pub fn Picture.new(width: Size, height: Size, take pixels: List<u32>) -> Picture
+    fails PictureError {
+  claim succeeds == (old pixels.size == width * height)
+
+  if width.checked_mul(height) != pixels.size {
+    fail :wrong_pixel_count(width, height, pixels.size)
+  }
+
+  Picture { width, height, pixels }
+}
+
+// Returns the latitude at the center of a row of pixels.
+pub fn Picture.latitude_of(self, row: Size) -> F64 {
+  90.0 - 180.0 * (F64(row) + 0.5) / F64(@height)
+}
+
+// Returns the longitude at the center of a column of pixels.
+pub fn Picture.longitude_of(self, column: Size) -> F64 {
+  360.0 * (F64(column) + 0.5) / F64(@width) - 180.0
+}

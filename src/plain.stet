@@ -1,0 +1,66 @@
+// The plain version of the shading, which works out each pixel by itself with the textbook formula.
+
+import ./globe { Place }
+import ./picture { Picture }
+import ./sun
+import ./twilight { stops }
+
+// The two pictures have to be the same size.
+pub fn shade(day: Picture, night: Picture, time: Moment) -> List<u32> {
+  require day.width == night.width, day.height == night.height
+
+  overhead = sun.direction(time).place()
+  List.filled_by(day.pixels.size, at => {
+    sine = sine_of_height(place_of(at, day.width, day.height), overhead)
+    blend(day.pixels[at], night.pixels[at], sine)
+  })
+}
+
+// Returns the place at the center of a pixel.
+pub fn place_of(at: Size, width: Size, height: Size) -> Place {
+  Place {
+    latitude: 90.0 - (F64(at / width) + 0.5) / F64(height) * 180.0,
+    longitude: -180.0 + (F64(at % width) + 0.5) / F64(width) * 360.0,
+  }
+}
+
+fn sine_of_height(place: Place, overhead: Place) -> F64 {
+  latitude = place.latitude.to_radians()
+  declination = overhead.latitude.to_radians()
+  hour_angle = (place.longitude - overhead.longitude).to_radians()
+  latitude.sin() * declination.sin() + latitude.cos() * declination.cos() * hour_angle.cos()
+}
+
+// Returns the pixel for a place where the sun's height has the given sine.
+pub fn blend(day: u32, night: u32, sine: F64) -> u32 {
+  next = stops.find_where(stop => stop.sine() > sine) else return day
+  if next == 0 { return night }
+
+  (low, high) = (stops[next - 1], stops[next])
+  part = (sine - low.sine()) / (high.sine() - low.sine())
+  night_share = between(low.night, high.night, part)
+  (day_bytes, night_bytes) = (day.be_bytes(), night.be_bytes())
+
+  var pixel = level(between(F64(day_bytes[0]), F64(night_bytes[0]), night_share))
+  for color in 0..3 {
+    lit = F64(day_bytes[color + 1]) * between(low.day[color], high.day[color], part)
+    dark = F64(night_bytes[color + 1]) * night_share
+    pixel = pixel * 256 + level(lit + dark + between(low.glow[color], high.glow[color], part))
+  }
+
+  pixel
+}
+
+fn between(low: F64, high: F64, part: F64) -> F64 { low + (high - low) * part }
+
+fn level(value: F64) -> u32 { u32(value.round().to_int_clamped(0, 255)) }
+
+// Returns how many color levels apart two pixels are, in the channel where they differ most.
+pub fn levels_apart(a: u32, b: u32) -> Int {
+  var most = 0
+  for channel in 0..4 {
+    most = max(most, (Int(a.be_bytes()[channel]) - Int(b.be_bytes()[channel])).abs())
+  }
+
+  most
+}
