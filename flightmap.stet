@@ -4,13 +4,28 @@
 pub module
 
 import ./src/globe
+import ./src/picture
+import ./src/shading
 import ./src/sun
 
+pub type Place = globe.Place
+pub type Latitude = globe.Latitude
 pub type Longitude = globe.Longitude
 
-pub type Latitude = globe.Latitude
+pub type Picture = picture.Picture
+pub type PictureError = picture.PictureError
 
-pub type Place = globe.Place
+// Returns the map as it looks at the given time. The two pictures have to be the same size.
+pub fn shade(day: Picture, night: Picture, time: Moment) -> Picture fails PictureError {
+  shading.shade(day, night, time)
+}
+
+// Like `shade`, but draws over a frame that you already have, which is faster. The frame has to
+// have as many pixels as each picture. A failure leaves it as it was.
+pub fn shade_into(edit frame: [u32], day: Picture, night: Picture, time: Moment)
+    fails PictureError {
+  shading.shade_into(edit frame, day, night, time)
+}
 
 // Returns the place where the sun is straight overhead.
 pub fn sun_place(time: Moment) -> Place { sun.direction(time).place() }

@@ -1,0 +1,160 @@
+// Shades the map with SIMD. plain.stet is the version to read first, and the tests compare the two.
+//
+// The sine of the sun's height at a pixel is `offset + swing * cosine`, where the first two depend
+// only on the row, and the last only on the column. So a pixel needs no trigonometry.
+
+import arrays
+import ./picture { Picture, PictureError }
+import ./sun
+import ./twilight { Stop, stops }
+
+// How many pixels are shaded side by side.
+const lanes = 16
+
+// The sine of the sun's height at each stop.
+const edges = arrays.map(stops, stop => F32(stop.sine()))
+const full_night = edges[0]
+const full_day = edges[stops.size - 1]
+
+// One number of a stop, as a straight line in the sine for each band between two stops. Eight F32s
+// fill a vector, so every lane finds its own band's line in a single shuffle.
+data Ramp { starts: [F32; 8], slopes: [F32; 8] }
+
+type Band = u32 where it < 8
+
+const night_ramp = ramp_of(stop => stop.night)
+const day_ramps = arrays.map([0, 1, 2], color => ramp_of(stop => stop.day[color]))
+const glow_ramps = arrays.map([0, 1, 2], color => ramp_of(stop => stop.glow[color]))
+
+fn ramp_of(value: fn(Stop) -> F64) -> Ramp {
+  var ramp = Ramp { starts: [0.0; 8], slopes: [0.0; 8] }
+  for band in 0..stops.size - 1 {
+    (low, high) = (stops[band], stops[band + 1])
+    slope = (value(high) - value(low)) / (high.sine() - low.sine())
+    ramp.slopes[band] = F32(slope)
+    ramp.starts[band] = F32(value(low) - slope * low.sine())
+  }
+
+  ramp
+}
+
+inline fn Ramp.at(self, band: Band, sine: F32) -> F32 { @starts[band] + @slopes[band] * sine }
+
+// How the sun's height varies along one row of pixels.
+data RowLight { offset: F32, swing: F32 }
+
+// The cosine is of the angle between the pixel's longitude and the sun's.
+inline fn RowLight.sine(self, cosine: F32) -> F32 { @offset + @swing * cosine }
+
+// Returns the map as it looks at the given time.
+pub fn shade(day: Picture, night: Picture, time: Moment) -> Picture fails PictureError {
+  var pixels = List.filled(day.pixels.size, u32(0))
+  shade_into(edit pixels, day, night, time)
+  Picture { width: day.width, height: day.height, pixels }
+}
+
+// Draws the map over every pixel of `frame`, which has to have as many as each picture.
+pub fn shade_into(edit frame: [u32], day: Picture, night: Picture, time: Moment)
+    fails PictureError {
+  (width, height) = (day.width, day.height)
+  if night.width != width or night.height != height { fail :different_sizes }
+  if frame.size != day.pixels.size { fail :wrong_pixel_count(width, height, frame.size) }
+
+  // A picture with no rows can still have any number of columns, and the other way around.
+  if frame.is_empty() { return }
+
+  overhead = sun.direction(time).place()
+  declination = overhead.latitude.to_radians()
+  cosines = List.filled_by(width, column => {
+    F32((day.longitude_of(column) - overhead.longitude).to_radians().cos())
+  })
+
+  for row in 0..height {
+    latitude = day.latitude_of(row).to_radians()
+    light = RowLight {
+      offset: F32(latitude.sin() * declination.sin()),
+      swing: F32(latitude.cos() * declination.cos()),
+    }
+
+    (start, end) = (row * width, row * width + width)
+    shade_row(
+      edit frame[start..end],
+      day.pixels[start..end],
+      night.pixels[start..end],
+      cosines,
+      light,
+    )
+  }
+}
+
+// Most blocks are all day or all night. Those are copied, and the other picture isn't even read.
+simd fn shade_row(edit out: [u32], day: [u32], night: [u32], cosines: [F32], light: RowLight) {
+  require day.size == out.size, night.size == out.size, cosines.size == out.size
+
+  var at: Size = 0
+  while at + lanes <= out.size {
+    var sines = [F32(0); lanes], not_day: u32 = 0, not_night: u32 = 0
+    for k in 0..lanes { sines[k] = light.sine(cosines[at + k]) }
+    for k in 0..lanes {
+      not_day |= if sines[k] >= full_day { 0 } else { u32(1) << k }
+    }
+
+    for k in 0..lanes {
+      not_night |= if sines[k] <= full_night { 0 } else { u32(1) << k }
+    }
+
+    var block = [u32(0); lanes]
+    if not_day == 0 {
+      for k in 0..lanes { block[k] = day[at + k] }
+    } else if not_night == 0 {
+      for k in 0..lanes { block[k] = night[at + k] }
+    } else {
+      for k in 0..lanes { block[k] = shade_pixel(day[at + k], night[at + k], sines[k]) }
+    }
+
+    for k in 0..lanes { out[at + k] = block[k] }
+    at += lanes
+  }
+
+  for x in at..out.size {
+    out[x] = shade_pixel(day[x], night[x], light.sine(cosines[x]))
+  }
+}
+
+inline fn shade_pixel(day: u32, night: u32, sine: F32) -> u32 {
+  mixed = twilight_pixel(day, night, sine)
+  if sine >= full_day { day } else if sine <= full_night { night } else { mixed }
+}
+
+inline fn twilight_pixel(day: u32, night: u32, sine: F32) -> u32 {
+  band = band_of(sine)
+  night_share = night_ramp.at(band, sine)
+  alpha = channel(day, 0) + (channel(night, 0) - channel(day, 0)) * night_share
+
+  var pixel = level(alpha)
+  for color in 0..3 {
+    lit = channel(day, color + 1) * day_ramps[color].at(band, sine)
+    dark = channel(night, color + 1) * night_share
+    pixel = (pixel <<% 8) | level(lit + dark + glow_ramps[color].at(band, sine))
+  }
+
+  pixel
+}
+
+inline fn band_of(sine: F32) -> Band {
+  var band: u32 = 0
+  for stop in 1..stops.size - 1 {
+    band = if sine >= edges[stop] { u32(stop) } else { band }
+  }
+
+  band
+}
+
+// Returns alpha, red, green or blue, in that order.
+inline fn channel(pixel: u32, index: Int) -> F32 {
+  require 0 <= index < 4
+
+  F32((pixel >> (24 - 8 * index)) & 0xff)
+}
+
+inline fn level(value: F32) -> u32 { u32((value + 0.5).to_int_clamped(0, 255)) }

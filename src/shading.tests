@@ -1,0 +1,72 @@
+import ./helpers { noise, utc }
+import ./plain
+import ./globe
+
+// Wide enough for several blocks, with every length of remainder.
+type Width = Int where 0 <= it <= 70
+type Height = Int where 0 <= it <= 12
+
+test "a map is within one level of the plain one" (width: Width, height: Height, time: Moment) {
+  (day, night) = (noise(width, height, 1), noise(width, height, 2))
+  map = shade(day, night, time)
+  expect map.width == width and map.height == height
+  for at, expected in plain.shade(day, night, time) {
+    expect plain.levels_apart(map.pixels[at], expected) <= 1
+  }
+}
+
+test "any colors are within one level of the plain blend, all through twilight" (
+  day: u32,
+  night: u32,
+) {
+  sines = List.filled_by(500, step => F32(step - 350) / 1000.0) + edges
+  var row = List.filled(sines.size, u32(0))
+  light = RowLight { offset: 0.0, swing: 1.0 }
+  shade_row(edit row, List.filled(row.size, day), List.filled(row.size, night), sines, light)
+  for x, sine in sines {
+    expect plain.levels_apart(row[x], plain.blend(day, night, F64(sine))) <= 1
+  }
+}
+
+test "full daylight and full night are exact, and only twilight is blended" (time: Moment) {
+  (day, night) = (noise(75, 20, 3), noise(75, 20, 4))
+  map = shade(day, night, time)
+  for at, pixel in map.pixels {
+    place = plain.place_of(at, 75, 20)
+    height = sun.height(globe.up_at(place.latitude, place.longitude), time)
+    if height >= 6.0 { expect pixel == day.pixels[at] }
+    if height <= -18.0 { expect pixel == night.pixels[at] }
+    if -12.0 < height < 3.0 { expect pixel != day.pixels[at] and pixel != night.pixels[at] }
+  }
+}
+
+test "opaque pictures give an opaque map, and bright ones don't wrap around to dark" {
+  white = Picture(360, 3, List.filled(360 * 3, u32(0xffff_ffff)))
+  map = shade(white, white, utc("2027-03-20 12:00"))
+  expect map.pixels.all(pixel => pixel.be_bytes()[0] == 255)
+  expect map.pixels.all(pixel => pixel.be_bytes().all(level => level > 100))
+}
+
+test "nothing of a frame's last map is left" {
+  (day, night, time) = (noise(50, 9, 1), noise(50, 9, 2), utc("2027-01-07 06:00"))
+  var frame = noise(50, 9, 3).pixels
+  shade_into(edit frame, day, night, time)
+  expect frame == shade(day, night, time).pixels
+}
+
+test "sizes that don't match are refused, and the frame is left alone" {
+  var frame: List<u32> = [1, 2, 3, 4, 5, 6]
+  time = Moment.epoch()
+  expect shade_into(edit frame, noise(3, 2, 1), noise(2, 3, 2), time) fails :different_sizes
+  expect shade_into(edit frame, noise(2, 2, 1), noise(2, 2, 2), time) fails :wrong_pixel_count(
+    2,
+    2,
+    6,
+  )
+  expect frame == [1, 2, 3, 4, 5, 6]
+}
+
+test "an empty picture takes no time or memory, however long its other side is" {
+  empty = each(Picture(1 << 50, 0, []), Picture(0, 1 << 50, []))
+  expect shade(empty, empty, Moment.epoch()) == empty
+}
