@@ -5,6 +5,7 @@ pub module
 
 import ./src/globe
 import ./src/picture
+import ./src/route
 import ./src/shading
 import ./src/sun
 
@@ -14,6 +15,10 @@ pub type Longitude = globe.Longitude
 
 pub type Picture = picture.Picture
 pub type PictureError = picture.PictureError
+
+pub type Waypoint = route.Waypoint
+pub type Route = route.Route
+pub type RouteError = route.RouteError
 
 // Returns the map as it looks at the given time. The two pictures have to be the same size.
 pub fn shade(day: Picture, night: Picture, time: Moment) -> Picture fails PictureError {

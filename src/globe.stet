@@ -40,3 +40,11 @@ pub fn Vector.length(self) -> F64 { @dot(self).sqrt() }
 // Returns the angle between two vectors, in radians. Unlike an arccosine, this stays accurate when
 // they're nearly parallel.
 pub fn Vector.angle_to(self, other: Vector) -> F64 { @cross(other).length().atan2(@dot(other)) }
+
+pub fn Vector.plus(self, other: Vector) -> Vector {
+  Vector { x: @x + other.x, y: @y + other.y, z: @z + other.z }
+}
+
+pub fn Vector.times(self, factor: F64) -> Vector {
+  Vector { x: @x * factor, y: @y * factor, z: @z * factor }
+}

@@ -1,0 +1,120 @@
+// A planned route. From each waypoint to the next, the aircraft follows the shortest great circle
+// at a steady speed, and climbs or descends at a steady rate.
+
+import ./globe { Latitude, Place, Vector }
+
+pub data Waypoint {
+  time: Moment,
+  latitude: F64,   // Degrees north.
+  longitude: F64,  // Degrees east. Past the date line, 190 and -170 are the same.
+  altitude: F64,   // Meters above sea level.
+}
+
+// Each number is the index of the waypoint that's at fault.
+pub type RouteError =
+  | too_few_waypoints
+  | bad_position(Int)
+  | time_not_later(Int)
+  | opposite_side_of_earth(Int)
+
+RouteError is Shown {
+  fn text(self) -> Text {
+    match self {
+      :too_few_waypoints => "a route needs at least two waypoints"
+      :bad_position(at) => "waypoint {at} is beyond a pole, or has a number that isn't finite"
+      :time_not_later(at) => "waypoint {at} isn't later than the one before it"
+      :opposite_side_of_earth(at) => {
+        "waypoint {at} is exactly opposite the one before it, so it needs another in between"
+      }
+    }
+  }
+}
+
+// Waypoints that are this close, in radians, are the same place. It's about 6 mm.
+const same_place = 1e-9
+
+// The flight from one waypoint to the next.
+internal data Leg {
+  start: Moment,
+  end: Moment,
+  origin: Vector,
+  arc: F64,  // The distance, in radians.
+  // The unit vector along the left wing, which is the same all along a great circle. It's none if
+  // the aircraft stands still.
+  left: Vector?,
+  start_altitude: F64,
+  end_altitude: F64,
+} where start < end
+
+pub type Route { internal readonly legs: List<Leg> } where legs.size > 0
+  claim every i in 1..@legs.size { @legs[i].start == @legs[i - 1].end }
+
+pub fn Route.new(waypoints: [Waypoint]) -> Route fails RouteError {
+  claim if succeeds {
+    result.departure() == waypoints[0].time
+      and result.arrival() == waypoints[waypoints.size - 1].time
+  }
+
+  if waypoints.size < 2 { fail :too_few_waypoints }
+  if waypoints.find_where(point => not point.is_valid()) is some(at) { fail :bad_position(at) }
+
+  var legs = List<Leg>()
+  for at in 1..waypoints.size { legs.push(leg_between(waypoints[at - 1], waypoints[at], at)) }
+
+  Route { legs }
+}
+
+pub fn Route.departure(self) -> Moment { @legs[0].start }
+
+pub fn Route.arrival(self) -> Moment { @legs[@legs.size - 1].end }
+
+// Returns where the aircraft should be, or none before its departure or after its arrival.
+pub fn Route.place_at(self, time: Moment) -> Place? {
+  if time < @departure() { return none }
+  leg = try @legs.get(@legs.partition_point(each_leg => each_leg.end < time))
+  leg.up_at(time).place()
+}
+
+fn Waypoint.is_valid(self) -> Bool {
+  Latitude.of(@latitude) is not none and @longitude.is_finite() and @altitude.is_finite()
+}
+
+fn Waypoint.up(self) -> Vector { globe.up_at(@latitude, @longitude.floor_mod(360.0)) }
+
+fn leg_between(from: Waypoint, to: Waypoint, to_index: Int) -> Leg fails RouteError {
+  if to.time <= from.time { fail :time_not_later(to_index) }
+
+  (origin, destination) = (from.up(), to.up())
+  axis = origin.cross(destination)
+  has_heading = axis.length() > same_place
+
+  // Every great circle joins two opposite places, so the path and the window would be guesses.
+  if not has_heading and origin.dot(destination) < 0.0 { fail :opposite_side_of_earth(to_index) }
+
+  Leg {
+    start: from.time,
+    end: to.time,
+    origin,
+    arc: origin.angle_to(destination),
+    left: if has_heading { axis.times(1.0 / axis.length()) } else { none },
+    start_altitude: from.altitude,
+    end_altitude: to.altitude,
+  }
+}
+
+// Returns the part of the leg that has been flown, from 0 to 1.
+internal fn Leg.progress(self, time: Moment) -> F64 {
+  (time - @start).float_seconds() / (@end - @start).float_seconds()
+}
+
+// Returns the unit vector that points to the aircraft.
+internal fn Leg.up_at(self, time: Moment) -> Vector {
+  left = @left else return @origin
+  angle = @arc * @progress(time)
+  @origin.times(angle.cos()).plus(left.cross(@origin).times(angle.sin()))
+}
+
+internal fn Leg.altitude_at(self, time: Moment) -> F64 {
+  progress = @progress(time)
+  @start_altitude * (1.0 - progress) + @end_altitude * progress
+}

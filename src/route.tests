@@ -1,0 +1,73 @@
+import ./helpers { utc, waypoint }
+
+fn Route.is_at(self, time: Str, latitude: F64, longitude: F64) -> Bool {
+  place = @place_at(utc(time)) else return false
+  miss = globe.up_at(place.latitude, place.longitude).angle_to(globe.up_at(latitude, longitude))
+  miss.to_degrees() < 0.01
+}
+
+test "the aircraft is at each waypoint on time, and nowhere outside the flight" {
+  route = Route([
+    waypoint("2027-01-07 10:00", 51.5, -0.5),
+    waypoint("2027-01-07 13:00", 56.0, -30.0),
+    waypoint("2027-01-07 18:00", 40.6, -73.8),
+  ])
+
+  expect route.is_at("2027-01-07 10:00", 51.5, -0.5)
+  expect route.is_at("2027-01-07 13:00", 56.0, -30.0)
+  expect route.is_at("2027-01-07 18:00", 40.6, -73.8)
+  expect route.place_at(route.departure() - 1us) is none
+  expect route.place_at(route.arrival() + 1us) is none
+}
+
+test "a leg takes the short way across the date line" {
+  route = Route([
+    waypoint("2027-01-07 10:00", 0.0, 170.0),
+    waypoint("2027-01-07 14:00", 0.0, each(-170.0, 190.0)),
+  ])
+
+  expect route.is_at("2027-01-07 11:00", 0.0, 175.0)
+  expect route.is_at("2027-01-07 12:00", 0.0, 180.0)
+  expect route.is_at("2027-01-07 13:00", 0.0, -175.0)
+}
+
+test "a leg can go over a pole" {
+  route =
+    Route([waypoint("2027-01-07 10:00", 70.0, 20.0), waypoint("2027-01-07 14:00", 70.0, -160.0)])
+  expect route.is_at("2027-01-07 12:00", 90.0, 0.0)
+  expect route.is_at("2027-01-07 13:00", 80.0, -160.0)
+}
+
+test "an aircraft that stands still has no heading" {
+  route =
+    Route([waypoint("2027-01-07 10:00", -17.0, 180.0), waypoint("2027-01-07 14:00", -17.0, -180.0)])
+  expect route.legs[0].left is none
+  expect route.is_at("2027-01-07 12:00", -17.0, 180.0)
+}
+
+test "a climb is steady" {
+  route = Route([
+    waypoint("2027-01-07 10:00", 0.0, 0.0),
+    waypoint("2027-01-07 10:20", 0.0, 2.0, 10_000.0),
+  ])
+  expect route.legs[0].altitude_at(utc("2027-01-07 10:05")) == 2500.0
+}
+
+test "a route that can't be flown is refused" {
+  first = waypoint("2027-01-07 10:00", 10.0, 20.0)
+  second = waypoint("2027-01-07 12:00", 15.0, 25.0)
+  expect Route([]) fails :too_few_waypoints
+  expect Route([first]) fails :too_few_waypoints
+  expect Route([second, first]) fails :time_not_later(1)
+  expect Route([first, second, second]) fails :time_not_later(2)
+  expect Route([Waypoint { ..first, latitude: 90.1 }, second]) fails :bad_position(0)
+  expect Route([
+    first,
+    Waypoint { ..second, latitude: -10.0, longitude: -160.0 },
+  ]) fails :opposite_side_of_earth(1)
+
+  bad = each(F64.nan(), F64.infinity(), -F64.infinity())
+  expect Route([first, Waypoint { ..second, latitude: bad }]) fails :bad_position(1)
+  expect Route([first, Waypoint { ..second, longitude: bad }]) fails :bad_position(1)
+  expect Route([first, Waypoint { ..second, altitude: bad }]) fails :bad_position(1)
+}
