@@ -3,6 +3,7 @@
 
 pub module
 
+import ./src/events
 import ./src/globe
 import ./src/picture
 import ./src/route
@@ -20,6 +21,11 @@ pub type Waypoint = route.Waypoint
 pub type Route = route.Route
 pub type RouteError = route.RouteError
 
+pub type SunEvent = events.SunEvent
+pub type SunEventKind = events.SunEventKind
+pub type Window = events.Window
+pub type Side = events.Side
+
 // Returns the map as it looks at the given time. The two pictures have to be the same size.
 pub fn shade(day: Picture, night: Picture, time: Moment) -> Picture fails PictureError {
   shading.shade(day, night, time)
@@ -31,6 +37,9 @@ pub fn shade_into(edit frame: [u32], day: Picture, night: Picture, time: Moment)
     fails PictureError {
   shading.shade_into(edit frame, day, night, time)
 }
+
+// Returns the sunrises and sunsets of the whole flight, in order.
+pub fn sun_events(planned: Route) -> List<SunEvent> { events.sun_events(planned) }
 
 // Returns the place where the sun is straight overhead.
 pub fn sun_place(time: Moment) -> Place { sun.direction(time).place() }

@@ -1,0 +1,99 @@
+// Finds the sunrises and sunsets that are seen from the cabin.
+//
+// Nothing here knows of calendar days or longitudes. It follows the flight in UTC, and reports each
+// time that the sun changes from down to up or back, so the date line can't add or lose one.
+
+import ./globe { Place }
+import ./route { Leg, Route }
+import ./sun
+
+pub type SunEventKind = sunrise | sunset
+
+// As seen by a passenger who faces forward.
+pub type Side = left | right
+
+// The angle is 0 for a sun that's straight ahead, 90 off the wing tip, and 180 straight behind.
+pub data Window { side: Side, degrees_from_nose: F64 }
+
+pub data SunEvent {
+  kind: SunEventKind,
+  time: Moment,
+  place: Place,
+  window: Window?,  // This is none if the aircraft is standing still.
+}
+
+const earth_radius = 6_371_000.0  // In meters.
+
+// How far the sun's center is below the horizon when its top edge appears, in degrees. It's the
+// sun's radius, and the bending of its light by the air.
+const first_gleam = 0.833
+
+// The sun never moves across the sky faster than this, in degrees a second.
+const sun_speed = 362.0 / 86_400.0
+
+// Returns the whole flight's sunrises and sunsets, each within a second after it happens.
+pub fn sun_events(route: Route) -> List<SunEvent> {
+  var events = List<SunEvent>(), time = route.departure()
+
+  // This carries over from leg to leg, so a sunrise right at a waypoint is reported only once.
+  var clearance = clearance_at(route.legs[0], time)
+  for leg in route.legs {
+    while time < leg.end {
+      was_up = clearance > 0.0
+      time = min(time + safe_step(leg, time, clearance), leg.end)
+      clearance = clearance_at(leg, time)
+      is_up = clearance > 0.0
+      if is_up != was_up {
+        events.push(event_at(leg, time, if is_up { :sunrise } else { :sunset }))
+      }
+    }
+  }
+
+  events
+}
+
+// Returns how far the sun's top edge is above the horizon, in degrees. It's negative at night.
+fn clearance_at(leg: Leg, time: Moment) -> F64 {
+  sun.height(leg.up_at(time), time) + first_gleam + horizon_dip(leg.altitude_at(time))
+}
+
+// Returns how far the horizon is below the level, in degrees. It's over 3° at cruising altitude.
+fn horizon_dip(altitude: F64) -> F64 {
+  if altitude <= 0.0 { return 0.0 }
+  (earth_radius / (earth_radius + altitude)).acos().to_degrees()
+}
+
+// Returns a whole number of seconds in which the sun can't reach the horizon, or else one second.
+// A fixed step would miss the brief glimpses of the sun that polar flights get.
+//
+// The turning Earth and the aircraft's travel may use up half of the clearance, and the horizon's
+// dip the other half. The dip only changes one way in a leg, so its ends are enough to bound it.
+fn safe_step(leg: Leg, time: Moment, clearance: F64) -> Duration {
+  allowance = clearance.abs() / 2.0
+  speed = sun_speed + leg.arc.to_degrees() / (leg.end - leg.start).float_seconds()
+  dip = horizon_dip(leg.altitude_at(time))
+
+  var seconds = (allowance / speed).to_int() else panic("the clearance is a finite angle")
+  while seconds > 1 {
+    later = min(time + seconds * 1s, leg.end)
+    if (horizon_dip(leg.altitude_at(later)) - dip).abs() <= allowance { return seconds * 1s }
+    seconds /= 2
+  }
+
+  1s
+}
+
+fn event_at(leg: Leg, time: Moment, kind: SunEventKind) -> SunEvent {
+  SunEvent { kind, time, place: leg.up_at(time).place(), window: window_at(leg, time) }
+}
+
+fn window_at(leg: Leg, time: Moment) -> Window? {
+  left = try leg.left
+  toward_sun = sun.direction(time)
+  leftward = toward_sun.dot(left)
+  forward = toward_sun.dot(left.cross(leg.up_at(time)))
+  Window {
+    side: if leftward > 0.0 { :left } else { :right },
+    degrees_from_nose: leftward.abs().atan2(forward).to_degrees(),
+  }
+}

@@ -1,0 +1,96 @@
+import ./helpers { utc, waypoint }
+import ./route { Waypoint }
+
+fn kinds(events: [SunEvent]) -> List<SunEventKind> { events.map(event => event.kind) }
+
+fn SunEvent.is_near(self, time: Str) -> Bool { (@time - utc(time)).abs() <= 1m }
+
+fn standing(latitude: F64, longitude: F64, from: Str, to: Str, altitude: F64 = 0.0) -> Route {
+  Route([
+    waypoint(from, latitude, longitude, altitude),
+    waypoint(to, latitude, longitude, altitude),
+  ])
+}
+
+test "on the ground in London, the times are the almanac's, and there's no window" {
+  (day, rise, set) = each(("2024-06-21", "03:43", "20:21"), ("2024-12-21", "08:04", "15:53"))
+  events = sun_events(standing(51.507, -0.128, "{day} 00:00", "{day} 23:59"))
+  expect kinds(events) == [:sunrise, :sunset]
+  expect events[0].is_near("{day} {rise}") and events[1].is_near("{day} {set}")
+  expect events.all(event => event.window is none)
+}
+
+// The horizon dips 3.36° at 11 km, and on the equator the sun climbs a degree in four minutes.
+test "the sun rises earlier at cruising altitude, and no later below sea level" {
+  [ground] =
+    sun_events(standing(0.0, 0.0, "2027-03-20 03:00", "2027-03-20 09:00")) else panic("no sunrise")
+  high = sun_events(standing(0.0, 0.0, "2027-03-20 03:00", "2027-03-20 09:00", 11_000.0))
+  low = sun_events(standing(0.0, 0.0, "2027-03-20 03:00", "2027-03-20 09:00", -400.0))
+  expect (ground.time - high[0].time - 807s).abs() <= 3s
+  expect low == [ground]
+}
+
+test "a sunrise in the east is on the right going north, and on the left going south" {
+  (latitude, side) = each((20.0, Side.right), (-20.0, Side.left))
+  route = Route([
+    waypoint("2027-03-20 04:00", -latitude, 0.0),
+    waypoint("2027-03-20 09:00", latitude, 0.0),
+  ])
+  events = sun_events(route)
+  expect kinds(events) == [:sunrise]
+  expect events[0].window is some(window)
+    and window.side == side
+    and window.degrees_from_nose.is_near(90.0, 1.0)
+}
+
+test "flying east across the date line in June, the sun sets behind and rises ahead, on the left" {
+  route =
+    Route([waypoint("2027-06-21 06:00", 0.0, 150.0), waypoint("2027-06-21 18:00", 0.0, -130.0)])
+  events = sun_events(route)
+  expect kinds(events) == [:sunset, :sunrise]
+  expect events[0].place.longitude > 0.0 and events[1].place.longitude < 0.0
+  expect events.all(event => event.window?.side == Side.left)
+  expect events.map(event => event.window?.degrees_from_nose.round()) == [157.0, 23.0]
+}
+
+test "an aircraft that outruns the sun sees it rise in the west" {
+  route =
+    Route([waypoint("2027-03-20 19:00", 51.5, -0.5), waypoint("2027-03-20 22:00", 40.6, -73.8)])
+  events = sun_events(route)
+  expect kinds(events) == [:sunrise]
+  expect events[0].window is some(window) and window.degrees_from_nose < 30.0
+}
+
+test "the midnight sun and the polar night have no events" {
+  month = each("06", "12")
+  expect sun_events(standing(78.2, 15.6, "2027-{month}-01 00:00", "2027-{month}-30 00:00")) == []
+}
+
+test "a glimpse of the sun that lasts only minutes is found" {
+  events = sun_events(standing(67.394, 0.0, "2026-12-21 00:00", "2026-12-22 00:00"))
+  expect kinds(events) == [:sunrise, :sunset]
+  expect events[1].time - events[0].time < 10m
+}
+
+test "a climb brings back a sun that has just set" {
+  route = Route([
+    waypoint("2027-03-20 18:00", 0.0, 0.0),
+    waypoint("2027-03-20 18:12", 0.0, 0.0),
+    waypoint("2027-03-20 19:12", 0.0, 0.0, 30_000.0),
+  ])
+
+  expect kinds(sun_events(route)) == [:sunset, :sunrise, :sunset]
+}
+
+test "a sunrise at a waypoint is reported once" {
+  (first, last) = (waypoint("2027-03-20 04:00", 0.0, 0.0), waypoint("2027-03-20 09:00", 0.0, 0.0))
+  events = sun_events(Route([first, last]))
+  middle = Waypoint { ..first, time: events[0].time + each(-1s, 0s, 1s) }
+  expect sun_events(Route([first, middle, last])) == events
+}
+
+test "a year on the date line has one sunrise and one sunset a day" {
+  events = sun_events(standing(-17.0, each(180.0, -180.0), "2027-01-01 12:00", "2028-01-01 12:00"))
+  expect events.size == 2 * 365
+  for at, event in events { expect (event.kind == :sunrise) == (at % 2 == 0) }
+}
