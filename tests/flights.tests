@@ -1,0 +1,150 @@
+// Compares generated flights with a slow model, which looks out of the window every second. It
+// shares only the sun's position with the package, and uses a navigator's formulas for the rest.
+
+import flightmap { Latitude, Place, Route, SunEventKind, Waypoint }
+import random
+
+// Returns up to four legs anywhere on Earth, in any season, from a crawl to faster than the sun.
+fn any_flight(seed: u32) -> List<Waypoint> {
+  var rng = random.new(seed)
+  var point = Waypoint {
+    time: Moment.from_seconds(1_800_000_000 + rng.below(366 * 86_400)),
+    latitude: rng.float() * 180.0 - 90.0,
+    longitude: rng.float() * 360.0 - 180.0,
+    altitude: 0.0,
+  }
+
+  var waypoints: List<Waypoint> = [point]
+  for _ in 0..=rng.below(4) {
+    reach = [1.0, 30.0, 120.0][rng.below(3)]
+    latitude = point.latitude + (rng.float() - 0.5) * reach
+    point = Waypoint {
+      time: point.time + (1 + rng.below([60, 20_000, 30_000][rng.below(3)])) * 1s,
+      latitude: if latitude.abs() <= 90.0 {
+        latitude
+      } else {
+        F64(180).copysign(latitude) - latitude
+      },
+      longitude: point.longitude + (rng.float() - 0.5) * 2.0 * reach,
+      altitude: rng.float() * 14_000.0 - 1000.0,
+    }
+
+    waypoints.push(point)
+  }
+
+  waypoints
+}
+
+// Angles are in radians.
+data Spot { north: F64, east: F64 }
+
+fn spot(latitude: F64, longitude: F64) -> Spot {
+  Spot { north: latitude.to_radians(), east: longitude.to_radians() }
+}
+
+fn sun_spot(time: Moment) -> Spot {
+  Place { latitude, longitude } = flightmap.sun_place(time)
+  spot(latitude, longitude)
+}
+
+fn distance(a: Spot, b: Spot) -> F64 {
+  across = a.north.cos() * b.north.cos() * ((b.east - a.east) / 2.0).sin().powi(2)
+  2.0 * (((b.north - a.north) / 2.0).sin().powi(2) + across).sqrt().asin()
+}
+
+// Clockwise from north.
+fn bearing(a: Spot, b: Spot) -> F64 {
+  turn = b.east - a.east
+  northward = a.north.cos() * b.north.sin() - a.north.sin() * b.north.cos() * turn.cos()
+  (turn.sin() * b.north.cos()).atan2(northward)
+}
+
+fn travel(from: Spot, course: F64, arc: F64) -> Spot {
+  north = (from.north.sin() * arc.cos() + from.north.cos() * arc.sin() * course.cos()).asin()
+  eastward = course.sin() * arc.sin() * from.north.cos()
+  Spot { north, east: from.east + eastward.atan2(arc.cos() - from.north.sin() * north.sin()) }
+}
+
+data Look { time: Moment, here: Spot, is_sun_up: Bool, degrees_right_of_nose: F64 }
+
+fn look_out(from: Waypoint, to: Waypoint, time: Moment) -> Look {
+  (start, end) = (spot(from.latitude, from.longitude), spot(to.latitude, to.longitude))
+  part = (time - from.time).float_seconds() / (to.time - from.time).float_seconds()
+  (course, arc) = (bearing(start, end), distance(start, end) * part)
+  here = travel(start, course, arc)
+  heading = bearing(here, travel(start, course, arc + 0.1))
+
+  altitude = max(0.0, from.altitude + (to.altitude - from.altitude) * part)
+  dip = (altitude * (altitude + 2.0 * 6_371_000.0)).sqrt().atan2(6_371_000.0)
+  sun = sun_spot(time)
+  Look {
+    time,
+    here,
+    is_sun_up: (distance(here, sun) - dip).to_degrees() < 90.833,
+    degrees_right_of_nose: ((bearing(here, sun) - heading).to_degrees() + 180.0).floor_mod(360.0)
+      - 180.0,
+  }
+}
+
+// Returns the first look after each time that the sun appears or disappears.
+fn changes(waypoints: [Waypoint]) -> List<Look> {
+  var seen = List<Look>(), last = look_out(waypoints[0], waypoints[1], waypoints[0].time)
+  for at in 1..waypoints.size {
+    while last.time < waypoints[at].time {
+      look = look_out(waypoints[at - 1], waypoints[at], last.time + 1s)
+      if look.is_sun_up != last.is_sun_up { seen.push(look) }
+      last = look
+    }
+  }
+
+  seen
+}
+
+fn expect_to_match_the_model(waypoints: [Waypoint]) {
+  events = flightmap.sun_events(Route(waypoints))
+  looks = changes(waypoints)
+  expect events.map(event => event.time) == looks.map(look => look.time)
+  for at, event in events {
+    look = looks[at]
+    expect (event.kind == SunEventKind.sunrise) == look.is_sun_up
+    expect distance(spot(event.place.latitude, event.place.longitude), look.here) < 1e-6
+
+    window = event.window else panic("a moving aircraft has a window")
+    expect (window.side is :right) == (look.degrees_right_of_nose > 0.0)
+    expect window.degrees_from_nose.is_near(look.degrees_right_of_nose.abs(), 0.001)
+  }
+}
+
+test "a flight has the model's sunrises, sunsets and windows" (seed: u32) {
+  set_time_limit(120s)
+  expect_to_match_the_model(any_flight(seed))
+}
+
+test "so does a flight that weaves along the edge of the polar night, over the date line" {
+  waypoints = List.filled_by(13, at => Waypoint {
+    time: Moment.from_seconds(1_797_800_000) + at * 30m,
+    latitude: if at % 2 == 0 { 69.5 } else { 72.0 },
+    longitude: 230.0 - 7.5 * F64(at),
+    altitude: 11_000.0,
+  })
+
+  expect flightmap.sun_events(Route(waypoints)).size == 12
+  expect_to_match_the_model(waypoints)
+}
+
+// The legs last from a microsecond to 12 days, with any floats as their longitudes and altitudes.
+test "any waypoints are refused, or give events that alternate" (
+  points: List<(u8, Latitude, F64, F64)>,
+) {
+  var time = Moment.epoch(), waypoints = List<Waypoint>()
+  for (gap, latitude, longitude, altitude) in points {
+    time += (1 + Int(gap).pow(5)) * 1us
+    waypoints.push(Waypoint { time, latitude, longitude, altitude })
+  }
+
+  route = Route(waypoints) catch _ { return }
+  events = flightmap.sun_events(route)
+  for at in 1..events.size {
+    expect events[at].kind != events[at - 1].kind and events[at].time > events[at - 1].time
+  }
+}
