@@ -31,14 +31,51 @@ const first_gleam = 0.833
 // The sun never moves across the sky faster than this, in degrees a second.
 const sun_speed = 362.0 / 86_400.0
 
+// Sunrises and sunsets take turns, and each is later than the one before.
+pub spec fn alternates(events: [SunEvent]) -> Bool {
+  every i in 1..events.size {
+    events[i].kind != events[i - 1].kind and events[i].time > events[i - 1].time
+  }
+}
+
+// Whether the sun is up after these events, if it was as given before them.
+spec fn is_up_after(was_up: Bool, events: [SunEvent]) -> Bool {
+  if events.last() is some(event) { event.kind == :sunrise } else { was_up }
+}
+
 // Returns the whole flight's sunrises and sunsets, each within a second after it happens.
 pub fn sun_events(route: Route) -> List<SunEvent> {
+  spec departs_in_sun = clearance_at(route.legs[0], route.departure()) > 0.0
+  spec arrives_in_sun = clearance_at(route.legs[route.legs.size - 1], route.arrival()) > 0.0
+
+  claim alternates(result)
+  claim every event in result { route.departure() < event.time <= route.arrival() }
+
+  // A flight that leaves in the sun has a sunset first, and one that lands in it a sunrise last.
+  claim if result.first() is some(first) { (first.kind == :sunset) == departs_in_sun }
+  claim is_up_after(departs_in_sun, result) == arrives_in_sun
+
   var events = List<SunEvent>(), time = route.departure()
 
   // This carries over from leg to leg, so a sunrise right at a waypoint is reported only once.
   var clearance = clearance_at(route.legs[0], time)
-  for leg in route.legs {
+  for at, leg in route.legs {
+    invariant time == if at == 0 { route.departure() } else { route.legs[at - 1].end }
+    invariant identical(clearance, clearance_at(route.legs[max(at - 1, 0)], time))
+    invariant route.departure() <= time
+    invariant alternates(events)
+    invariant every event in events { route.departure() < event.time <= time }
+    invariant if events.first() is some(first) { (first.kind == :sunset) == departs_in_sun }
+    invariant is_up_after(departs_in_sun, events) == (clearance > 0.0)
+
     while time < leg.end {
+      invariant route.departure() <= time <= leg.end
+      invariant if time == leg.end { identical(clearance, clearance_at(leg, time)) }
+      invariant alternates(events)
+      invariant every event in events { route.departure() < event.time <= time }
+      invariant if events.first() is some(first) { (first.kind == :sunset) == departs_in_sun }
+      invariant is_up_after(departs_in_sun, events) == (clearance > 0.0)
+
       was_up = clearance > 0.0
       time = min(time + safe_step(leg, time, clearance), leg.end)
       clearance = clearance_at(leg, time)
@@ -69,6 +106,8 @@ fn horizon_dip(altitude: F64) -> F64 {
 // The turning Earth and the aircraft's travel may use up half of the clearance, and the horizon's
 // dip the other half. The dip only changes one way in a leg, so its ends are enough to bound it.
 fn safe_step(leg: Leg, time: Moment, clearance: F64) -> Duration {
+  claim result >= 1s
+
   allowance = clearance.abs() / 2.0
   speed = sun_speed + leg.arc.to_degrees() / (leg.end - leg.start).float_seconds()
   dip = horizon_dip(leg.altitude_at(time))
