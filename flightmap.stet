@@ -26,6 +26,19 @@ pub type SunEventKind = events.SunEventKind
 pub type Window = events.Window
 pub type Side = events.Side
 
+pub data FlightMap { map: Picture, upcoming: List<SunEvent> }
+
+// Returns the map as it looks now, and the sunrises and sunsets that are still to come.
+pub fn render(day: Picture, night: Picture, now: Moment, planned: Route) -> FlightMap
+    fails PictureError {
+  claim if succeeds { events.alternates(result.upcoming) }
+  claim if succeeds {
+    every event in result.upcoming { event.time >= now }
+  }
+
+  FlightMap { map: shade(day, night, now), upcoming: events.upcoming(sun_events(planned), now) }
+}
+
 // Returns the map as it looks at the given time. The two pictures have to be the same size.
 pub fn shade(day: Picture, night: Picture, time: Moment) -> Picture fails PictureError {
   shading.shade(day, night, time)
@@ -39,7 +52,11 @@ pub fn shade_into(edit frame: [u32], day: Picture, night: Picture, time: Moment)
 }
 
 // Returns the sunrises and sunsets of the whole flight, in order.
-pub fn sun_events(planned: Route) -> List<SunEvent> { events.sun_events(planned) }
+pub fn sun_events(planned: Route) -> List<SunEvent> {
+  claim events.alternates(result)
+
+  events.sun_events(planned)
+}
 
 // Returns the place where the sun is straight overhead.
 pub fn sun_place(time: Moment) -> Place { sun.direction(time).place() }

@@ -1,6 +1,37 @@
-import ./src/helpers { utc }
+import ./src/helpers { noise, utc, waypoint }
 
 test "the sun is over the Bay of Bengal on a May morning in Europe" {
   place = sun_place(utc("2027-05-01 06:00"))
   expect place.latitude.is_near(15.0, 0.1) and place.longitude.is_near(89.3, 0.1)
+}
+
+fn tokyo_to_san_francisco() -> Route {
+  Route([
+    waypoint("2027-01-07 06:00", 35.55, 139.78),
+    waypoint("2027-01-07 06:25", 35.9, 143.0, 11_000.0),
+    waypoint("2027-01-07 15:00", 38.6, -125.0, 11_000.0),
+    waypoint("2027-01-07 15:30", 37.62, -122.38),
+  ])
+}
+
+test "the map comes with the events that are still ahead" {
+  (day, night, flight) = (noise(40, 20, 1), noise(40, 20, 2), tokyo_to_san_francisco())
+  all = sun_events(flight)
+  expect all.map(event => event.kind) == [:sunset, :sunrise]
+
+  (now, passed) = each(
+    (flight.departure() - 1h, 0),
+    (all[0].time, 0),
+    (all[0].time + 1s, 1),
+    (flight.arrival() + 1h, 2),
+  )
+
+  view = render(day, night, now, flight)
+  expect view.map == shade(day, night, now)
+  expect view.upcoming == all[passed..]
+}
+
+test "pictures of different sizes are refused" {
+  flight = tokyo_to_san_francisco()
+  expect render(noise(4, 2, 1), noise(2, 4, 2), flight.departure(), flight) fails :different_sizes
 }

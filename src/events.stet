@@ -89,6 +89,19 @@ pub fn sun_events(route: Route) -> List<SunEvent> {
   events
 }
 
+// Returns the sunrises and sunsets from the given time on.
+pub fn upcoming(events: [SunEvent], now: Moment) -> List<SunEvent> {
+  proved require alternates(events)
+
+  claim alternates(result)
+  claim result.size <= events.size and identical(result[..], events[events.size - result.size..])
+  claim every event in events[..events.size - result.size] { event.time < now }
+  claim every event in result { event.time >= now }
+
+  first = events.find_where(event => event.time >= now) else events.size
+  copy events[first..]
+}
+
 // Returns how far the sun's top edge is above the horizon, in degrees. It's negative at night.
 fn clearance_at(leg: Leg, time: Moment) -> F64 {
   sun.height(leg.up_at(time), time) + first_gleam + horizon_dip(leg.altitude_at(time))
