@@ -4,6 +4,7 @@
 // only on the row, and the last only on the column. So a pixel needs no trigonometry.
 
 import arrays
+import ./globe { Place }
 import ./picture { Picture, PictureError }
 import ./sun
 import ./twilight { Stop, stops }
@@ -43,7 +44,6 @@ inline fn Ramp.at(self, band: Band, sine: F32) -> F32 { @starts[band] + @slopes[
 // How the sun's height varies along one row of pixels.
 data RowLight { offset: F32, swing: F32 }
 
-// The cosine is of the angle between the pixel's longitude and the sun's.
 inline fn RowLight.sine(self, cosine: F32) -> F32 { @offset + @swing * cosine }
 
 // Returns the map as it looks at the given time.
@@ -56,6 +56,15 @@ pub fn shade(day: Picture, night: Picture, time: Moment) -> Picture fails Pictur
 // Draws the map over every pixel of `frame`, which has to have as many as each picture.
 pub fn shade_into(edit frame: [u32], day: Picture, night: Picture, time: Moment)
     fails PictureError {
+  claim succeeds
+    == (day.width == night.width and day.height == night.height and frame.size == day.pixels.size)
+  claim if fails { frame == old frame }
+  claim if succeeds {
+    every y in 0..day.height {
+      is_exact_row(frame, day, night, y, sun.direction(time).place())
+    }
+  }
+
   (width, height) = (day.width, day.height)
   if night.width != width or night.height != height { fail :different_sizes }
   if frame.size != day.pixels.size { fail :wrong_pixel_count(width, height, frame.size) }
@@ -64,17 +73,9 @@ pub fn shade_into(edit frame: [u32], day: Picture, night: Picture, time: Moment)
   if frame.is_empty() { return }
 
   overhead = sun.direction(time).place()
-  declination = overhead.latitude.to_radians()
-  cosines = List.filled_by(width, column => {
-    F32((day.longitude_of(column) - overhead.longitude).to_radians().cos())
-  })
-
+  cosines = List.filled_by(width, column => column_cosine(day, column, overhead))
   for row in 0..height {
-    latitude = day.latitude_of(row).to_radians()
-    light = RowLight {
-      offset: F32(latitude.sin() * declination.sin()),
-      swing: F32(latitude.cos() * declination.cos()),
-    }
+    invariant every y in 0..row { is_exact_row(frame, day, night, y, overhead) }
 
     (start, end) = (row * width, row * width + width)
     shade_row(
@@ -82,36 +83,54 @@ pub fn shade_into(edit frame: [u32], day: Picture, night: Picture, time: Moment)
       day.pixels[start..end],
       night.pixels[start..end],
       cosines,
-      light,
+      row_light(day, row, overhead),
     )
   }
 }
 
-// Most blocks are all day or all night. Those are copied, and the other picture isn't even read.
+fn row_light(map: Picture, row: Size, overhead: Place) -> RowLight {
+  (latitude, declination) = (map.latitude_of(row).to_radians(), overhead.latitude.to_radians())
+  RowLight {
+    offset: F32(latitude.sin() * declination.sin()),
+    swing: F32(latitude.cos() * declination.cos()),
+  }
+}
+
+// Returns the cosine of the angle between a column's longitude and the sun's.
+fn column_cosine(map: Picture, column: Size, overhead: Place) -> F32 {
+  F32((map.longitude_of(column) - overhead.longitude).to_radians().cos())
+}
+
+spec fn is_exact_row(
+  frame: [u32],
+  day: Picture,
+  night: Picture,
+  row: Size,
+  overhead: Place,
+) -> Bool {
+  start = row * day.width
+  start + day.width <= min(frame.size, min(day.pixels.size, night.pixels.size))
+    and every x in 0..day.width {
+      sine = row_light(day, row, overhead).sine(column_cosine(day, x, overhead))
+      is_exact(frame[start + x], day.pixels[start + x], night.pixels[start + x], sine)
+    }
+}
+
+// In full daylight a pixel is the day picture's, and in full night it's the night picture's.
+spec fn is_exact(pixel: u32, day: u32, night: u32, sine: F32) -> Bool {
+  (if sine >= full_day { pixel == day }) and (if sine <= full_night { pixel == night })
+}
+
 simd fn shade_row(edit out: [u32], day: [u32], night: [u32], cosines: [F32], light: RowLight) {
   require day.size == out.size, night.size == out.size, cosines.size == out.size
 
+  claim every x in 0..out.size { is_exact(out[x], day[x], night[x], light.sine(cosines[x])) }
+
   var at: Size = 0
   while at + lanes <= out.size {
-    var sines = [F32(0); lanes], not_day: u32 = 0, not_night: u32 = 0
-    for k in 0..lanes { sines[k] = light.sine(cosines[at + k]) }
-    for k in 0..lanes {
-      not_day |= if sines[k] >= full_day { 0 } else { u32(1) << k }
-    }
+    invariant every x in 0..at { is_exact(out[x], day[x], night[x], light.sine(cosines[x])) }
 
-    for k in 0..lanes {
-      not_night |= if sines[k] <= full_night { 0 } else { u32(1) << k }
-    }
-
-    var block = [u32(0); lanes]
-    if not_day == 0 {
-      for k in 0..lanes { block[k] = day[at + k] }
-    } else if not_night == 0 {
-      for k in 0..lanes { block[k] = night[at + k] }
-    } else {
-      for k in 0..lanes { block[k] = shade_pixel(day[at + k], night[at + k], sines[k]) }
-    }
-
+    block = shade_block(day, night, cosines, light, at)
     for k in 0..lanes { out[at + k] = block[k] }
     at += lanes
   }
@@ -121,7 +140,42 @@ simd fn shade_row(edit out: [u32], day: [u32], night: [u32], cosines: [F32], lig
   }
 }
 
+// Most blocks are all day or all night. Those are copied, and the other picture isn't even read.
+inline fn shade_block(
+  day: [u32],
+  night: [u32],
+  cosines: [F32],
+  light: RowLight,
+  at: Size,
+) -> [u32; lanes] {
+  require at + lanes <= day.size, night.size == day.size, cosines.size == day.size
+
+  claim every x in at..at + lanes {
+    is_exact(result[x - at], day[x], night[x], light.sine(cosines[x]))
+  }
+
+  var sines = [F32(0); lanes], not_day: u32 = 0, not_night: u32 = 0
+  for k in 0..lanes { sines[k] = light.sine(cosines[at + k]) }
+  for k in 0..lanes {
+    not_day |= if sines[k] >= full_day { 0 } else { u32(1) << k }
+    not_night |= if sines[k] <= full_night { 0 } else { u32(1) << k }
+  }
+
+  var block = [u32(0); lanes]
+  if not_day == 0 {
+    for k in 0..lanes { block[k] = day[at + k] }
+  } else if not_night == 0 {
+    for k in 0..lanes { block[k] = night[at + k] }
+  } else {
+    for k in 0..lanes { block[k] = shade_pixel(day[at + k], night[at + k], sines[k]) }
+  }
+
+  block
+}
+
 inline fn shade_pixel(day: u32, night: u32, sine: F32) -> u32 {
+  claim is_exact(result, day, night, sine)
+
   mixed = twilight_pixel(day, night, sine)
   if sine >= full_day { day } else if sine <= full_night { night } else { mixed }
 }
