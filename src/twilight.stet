@@ -20,8 +20,8 @@ pub const stops = [
   Stop { degrees: -6.0, day: [0.16, 0.12, 0.18], night: 0.85, glow: [36.0, 13.0, 36.0] },
   Stop { degrees: -3.0, day: [0.32, 0.21, 0.22], night: 0.5, glow: [84.0, 28.0, 34.0] },
   // Sunrise and sunset are orange, and the golden hour follows.
-  Stop { degrees: 0.0, day: [0.58, 0.42, 0.3], night: 0.1, glow: [116.0, 52.0, 20.0] },
-  Stop { degrees: 3.0, day: [0.82, 0.72, 0.58], night: 0.0, glow: [70.0, 42.0, 10.0] },
+  Stop { degrees: 0.0, day: [0.58, 0.4, 0.32], night: 0.1, glow: [112.0, 48.0, 24.0] },
+  Stop { degrees: 3.0, day: [0.8, 0.66, 0.62], night: 0.0, glow: [72.0, 34.0, 18.0] },
   Stop { degrees: 6.0, day: [1.0, 1.0, 1.0], night: 0.0, glow: [0.0, 0.0, 0.0] },
 ]
 
