@@ -3,7 +3,6 @@
 // The sine of the sun's height at a pixel is `offset + swing * cosine`, where the first two depend
 // only on the row, and the last only on the column. So a pixel needs no trigonometry.
 
-import arrays
 import ./globe { Place }
 import ./picture { Picture, PictureError }
 import ./sun
@@ -13,7 +12,7 @@ import ./twilight { Stop, stops }
 const lanes = 16
 
 // The sine of the sun's height at each stop.
-const edges = arrays.map(stops, stop => F32(stop.sine()))
+const edges = stop_sines()
 const full_night = edges[0]
 const full_day = edges[stops.size - 1]
 
@@ -24,8 +23,22 @@ data Ramp { starts: [F32; 8], slopes: [F32; 8] }
 type Band = u32 where it < 8
 
 const night_ramp = ramp_of(stop => stop.night)
-const day_ramps = arrays.map([0, 1, 2], color => ramp_of(stop => stop.day[color]))
-const glow_ramps = arrays.map([0, 1, 2], color => ramp_of(stop => stop.glow[color]))
+const day_ramps = color_ramps(stop => stop.day)
+const glow_ramps = color_ramps(stop => stop.glow)
+
+fn stop_sines() -> [F32; 8] {
+  var sines = [F32(0); 8]
+  for at, stop in stops { sines[at] = F32(stop.sine()) }
+  sines
+}
+
+fn color_ramps(colors: fn(Stop) -> [F64; 3]) -> [Ramp; 3] {
+  [
+    ramp_of(stop => colors(stop)[0]),
+    ramp_of(stop => colors(stop)[1]),
+    ramp_of(stop => colors(stop)[2]),
+  ]
+}
 
 fn ramp_of(value: fn(Stop) -> F64) -> Ramp {
   var ramp = Ramp { starts: [0.0; 8], slopes: [0.0; 8] }
