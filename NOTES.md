@@ -17,3 +17,18 @@
 4. Sunrises and sunsets alternate, in order of time, even across the date line.
 5. I'm told of every sunrise and sunset on my flight, and of none that doesn't happen.
 6. If I look out of the side that I'm told, the sun is on that side.
+
+## Other rules that a user would notice
+- A pixel is shaded for the place at its center.
+- In twilight, alpha fades from the day picture's to the night picture's. A color that would be
+  brighter than 255 stays at 255.
+- A picture with no pixels gives a map with no pixels.
+- Any finite longitude is accepted, so 190 is the same as -170. Longitudes that are returned are
+  from -180 to 180.
+- A route is refused if a latitude is beyond a pole, a number isn't finite, or two waypoints in a row
+  are exactly opposite each other on the Earth. The error gives the waypoint's index.
+- The horizon is at sea level, with no mountains or clouds. Below sea level it doesn't dip.
+- An event's time is within a second after the model's sun crosses the horizon. A sun that's already
+  up at departure isn't reported as a sunrise.
+- A sun that's exactly ahead or behind is reported on the right.
+- An event right at a waypoint has the window of the leg that ends there.
