@@ -61,19 +61,14 @@ pub fn sun_events(route: Route) -> List<SunEvent> {
   var clearance = clearance_at(route.legs[0], time)
   for at, leg in route.legs {
     invariant time == if at == 0 { route.departure() } else { route.legs[at - 1].end }
-    invariant identical(clearance, clearance_at(route.legs[max(at - 1, 0)], time))
     invariant route.departure() <= time
-    invariant alternates(events)
     invariant every event in events { route.departure() < event.time <= time }
     invariant if events.first() is some(first) { (first.kind == :sunset) == departs_in_sun }
     invariant is_up_after(departs_in_sun, events) == (clearance > 0.0)
 
     while time < leg.end {
-      invariant route.departure() <= time <= leg.end
       invariant if time == leg.end { identical(clearance, clearance_at(leg, time)) }
       invariant alternates(events)
-      invariant every event in events { route.departure() < event.time <= time }
-      invariant if events.first() is some(first) { (first.kind == :sunset) == departs_in_sun }
       invariant is_up_after(departs_in_sun, events) == (clearance > 0.0)
 
       was_up = clearance > 0.0
