@@ -11,6 +11,9 @@ import ./twilight { Stop, stops }
 // How many pixels are shaded side by side.
 const lanes = 16
 
+// Each core takes a strip of rows at a time. Fewer pixels than this aren't worth handing out.
+const least_strip_size = 16_384
+
 // The sine of the sun's height at each stop.
 const edges = stop_sines()
 const full_night = edges[0]
@@ -59,6 +62,13 @@ data RowLight { offset: F32, swing: F32 }
 
 inline fn RowLight.sine(self, cosine: F32) -> F32 { @offset + @swing * cosine }
 
+// The same for several rows, which are worked out side by side.
+data RowLights { offsets: [F32; lanes], swings: [F32; lanes] }
+
+inline fn RowLights.at(self, k: Size) -> RowLight {
+  RowLight { offset: @offsets[k], swing: @swings[k] }
+}
+
 // Returns the map as it looks at the given time.
 pub fn shade(day: Picture, night: Picture, time: Moment) -> Picture fails PictureError {
   var pixels = List.filled(day.pixels.size, u32(0))
@@ -72,7 +82,7 @@ pub fn shade_into(edit frame: [u32], day: Picture, night: Picture, time: Moment)
   claim succeeds
     == (day.width == night.width and day.height == night.height and frame.size == day.pixels.size)
   claim if fails { frame == old frame }
-  claim if succeeds {
+  tested claim if succeeds {
     every y in 0..day.height {
       is_exact_row(frame, day, night, y, sun.direction(time).place())
     }
@@ -86,22 +96,37 @@ pub fn shade_into(edit frame: [u32], day: Picture, night: Picture, time: Moment)
   if frame.is_empty() { return }
 
   overhead = sun.direction(time).place()
-  cosines = List.filled_by(width, column => column_cosine(day, column, overhead))
-  for row in 0..height {
-    invariant every y in 0..row { is_exact_row(frame, day, night, y, overhead) }
+  cosines = column_cosines(day, overhead)
+  strip_rows = lanes * least_strip_size.ceil_div(lanes * width)
+  frame.parallel_chunks(strip_rows * width, (start, edit strip) => {
+    shade_strip(edit strip, start / width, day, night, cosines, overhead)
+  })
+}
 
-    (start, end) = (row * width, row * width + width)
+// Draws the whole rows that `strip` holds, starting with row `top` of the map.
+fn shade_strip(
+  edit strip: [u32],
+  top: Size,
+  day: Picture,
+  night: Picture,
+  cosines: [F32],
+  overhead: Place,
+) {
+  width = cosines.size
+  var lights = row_lights(day, top, overhead)
+  for y in 0..strip.size / width {
+    if y > 0 and y % lanes == 0 { lights = row_lights(day, top + y, overhead) }
     shade_row(
-      edit frame[start..end],
-      day.pixels[start..end],
-      night.pixels[start..end],
+      edit strip.chunk(y, width),
+      day.pixels.chunk(top + y, width),
+      night.pixels.chunk(top + y, width),
       cosines,
-      row_light(day, row, overhead),
+      lights.at(y % lanes),
     )
   }
 }
 
-fn row_light(map: Picture, row: Size, overhead: Place) -> RowLight {
+inline fn row_light(map: Picture, row: Size, overhead: Place) -> RowLight {
   (latitude, declination) = (map.latitude_of(row).to_radians(), overhead.latitude.to_radians())
   RowLight {
     offset: F32(latitude.sin() * declination.sin()),
@@ -109,9 +134,33 @@ fn row_light(map: Picture, row: Size, overhead: Place) -> RowLight {
   }
 }
 
+// Returns the lights of the rows from `top` on. It doesn't matter if some are past the last row.
+simd fn row_lights(map: Picture, top: Size, overhead: Place) -> RowLights {
+  var offsets = [F32(0); lanes], swings = [F32(0); lanes]
+  for k in 0..lanes {
+    light = row_light(map, top + k, overhead)
+    (offsets[k], swings[k]) = (light.offset, light.swing)
+  }
+
+  RowLights { offsets, swings }
+}
+
 // Returns the cosine of the angle between a column's longitude and the sun's.
-fn column_cosine(map: Picture, column: Size, overhead: Place) -> F32 {
+inline fn column_cosine(map: Picture, column: Size, overhead: Place) -> F32 {
   F32((map.longitude_of(column) - overhead.longitude).to_radians().cos())
+}
+
+simd fn column_cosines(map: Picture, overhead: Place) -> List<F32> {
+  var cosines = List.filled(map.width, F32(0)), at: Size = 0
+  while at + lanes <= cosines.size {
+    var block = [F32(0); lanes]
+    for k in 0..lanes { block[k] = column_cosine(map, at + k, overhead) }
+    for k in 0..lanes { cosines[at + k] = block[k] }
+    at += lanes
+  }
+
+  for x in at..cosines.size { cosines[x] = column_cosine(map, x, overhead) }
+  cosines
 }
 
 spec fn is_exact_row(

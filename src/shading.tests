@@ -70,3 +70,12 @@ test "an empty picture takes no time or memory, however long its other side is" 
   empty = each(Picture(1 << 50, 0, []), Picture(0, 1 << 50, []))
   expect shade(empty, empty, Moment.epoch()) == empty
 }
+
+// Several strips, of which the last is short, and several groups of rows in each.
+test "each row of a tall map gets its own light" {
+  (day, night, time) = (noise(40, 900, 1), noise(40, 900, 2), utc("2027-05-07 06:00"))
+  map = shade(day, night, time)
+  for at, expected in plain.shade(day, night, time) {
+    expect plain.levels_apart(map.pixels[at], expected) <= 1
+  }
+}
