@@ -3,66 +3,16 @@
 // The sine of the sun's height at a pixel is `offset + swing * cosine`, where the first two depend
 // only on the row, and the last only on the column. So a pixel needs no trigonometry.
 
+import ./blend { is_exact }
 import ./globe { Place }
 import ./picture { Picture, PictureError }
+import ./rows { RowLight, lanes, shade_row }
 import ./sun
-import ./twilight { Stop, stops }
-
-// How many pixels are shaded side by side.
-const lanes = 16
 
 // Each core takes a strip of rows at a time. Fewer pixels than this aren't worth handing out.
 const least_strip_size = 16_384
 
-// The sine of the sun's height at each stop.
-const edges = stop_sines()
-const full_night = edges[0]
-const full_day = edges[stops.size - 1]
-
-// One number of a stop, as a straight line in the sine for each band between two stops. Eight F32s
-// fill a vector, so every lane finds its own band's line in a single shuffle.
-data Ramp { starts: [F32; 8], slopes: [F32; 8] }
-
-type Band = u32 where it < 8
-
-const night_ramp = ramp_of(stop => stop.night)
-const day_ramps = color_ramps(stop => stop.day)
-const glow_ramps = color_ramps(stop => stop.glow)
-
-fn stop_sines() -> [F32; 8] {
-  var sines = [F32(0); 8]
-  for at, stop in stops { sines[at] = F32(stop.sine()) }
-  sines
-}
-
-fn color_ramps(colors: fn(Stop) -> [F64; 3]) -> [Ramp; 3] {
-  [
-    ramp_of(stop => colors(stop)[0]),
-    ramp_of(stop => colors(stop)[1]),
-    ramp_of(stop => colors(stop)[2]),
-  ]
-}
-
-fn ramp_of(value: fn(Stop) -> F64) -> Ramp {
-  var ramp = Ramp { starts: [0.0; 8], slopes: [0.0; 8] }
-  for band in 0..stops.size - 1 {
-    (low, high) = (stops[band], stops[band + 1])
-    slope = (value(high) - value(low)) / (high.sine() - low.sine())
-    ramp.slopes[band] = F32(slope)
-    ramp.starts[band] = F32(value(low) - slope * low.sine())
-  }
-
-  ramp
-}
-
-inline fn Ramp.at(self, band: Band, sine: F32) -> F32 { @starts[band] + @slopes[band] * sine }
-
-// How the sun's height varies along one row of pixels.
-data RowLight { offset: F32, swing: F32 }
-
-inline fn RowLight.sine(self, cosine: F32) -> F32 { @offset + @swing * cosine }
-
-// The same for several rows, which are worked out side by side.
+// The lights of several rows, which are worked out side by side.
 data RowLights { offsets: [F32; lanes], swings: [F32; lanes] }
 
 inline fn RowLights.at(self, k: Size) -> RowLight {
@@ -177,100 +127,3 @@ spec fn is_exact_row(
       is_exact(frame[start + x], day.pixels[start + x], night.pixels[start + x], sine)
     }
 }
-
-// In full daylight a pixel is the day picture's, and in full night it's the night picture's.
-spec fn is_exact(pixel: u32, day: u32, night: u32, sine: F32) -> Bool {
-  (if sine >= full_day { pixel == day }) and (if sine <= full_night { pixel == night })
-}
-
-simd fn shade_row(edit out: [u32], day: [u32], night: [u32], cosines: [F32], light: RowLight) {
-  require day.size == out.size, night.size == out.size, cosines.size == out.size
-
-  claim every x in 0..out.size { is_exact(out[x], day[x], night[x], light.sine(cosines[x])) }
-
-  var at: Size = 0
-  while at + lanes <= out.size {
-    invariant every x in 0..at { is_exact(out[x], day[x], night[x], light.sine(cosines[x])) }
-
-    block = shade_block(day, night, cosines, light, at)
-    for k in 0..lanes { out[at + k] = block[k] }
-    at += lanes
-  }
-
-  for x in at..out.size {
-    out[x] = shade_pixel(day[x], night[x], light.sine(cosines[x]))
-  }
-}
-
-// Most blocks are all day or all night. Those are copied, and the other picture isn't even read.
-inline fn shade_block(
-  day: [u32],
-  night: [u32],
-  cosines: [F32],
-  light: RowLight,
-  at: Size,
-) -> [u32; lanes] {
-  require at + lanes <= day.size, night.size == day.size, cosines.size == day.size
-
-  claim every x in at..at + lanes {
-    is_exact(result[x - at], day[x], night[x], light.sine(cosines[x]))
-  }
-
-  var sines = [F32(0); lanes], not_day: u32 = 0, not_night: u32 = 0
-  for k in 0..lanes { sines[k] = light.sine(cosines[at + k]) }
-  for k in 0..lanes {
-    not_day |= if sines[k] >= full_day { 0 } else { u32(1) << k }
-    not_night |= if sines[k] <= full_night { 0 } else { u32(1) << k }
-  }
-
-  var block = [u32(0); lanes]
-  if not_day == 0 {
-    for k in 0..lanes { block[k] = day[at + k] }
-  } else if not_night == 0 {
-    for k in 0..lanes { block[k] = night[at + k] }
-  } else {
-    for k in 0..lanes { block[k] = shade_pixel(day[at + k], night[at + k], sines[k]) }
-  }
-
-  block
-}
-
-inline fn shade_pixel(day: u32, night: u32, sine: F32) -> u32 {
-  claim is_exact(result, day, night, sine)
-
-  mixed = twilight_pixel(day, night, sine)
-  if sine >= full_day { day } else if sine <= full_night { night } else { mixed }
-}
-
-inline fn twilight_pixel(day: u32, night: u32, sine: F32) -> u32 {
-  band = band_of(sine)
-  night_share = night_ramp.at(band, sine)
-  alpha = channel(day, 0) + (channel(night, 0) - channel(day, 0)) * night_share
-
-  var pixel = level(alpha)
-  for color in 0..3 {
-    lit = channel(day, color + 1) * day_ramps[color].at(band, sine)
-    dark = channel(night, color + 1) * night_share
-    pixel = (pixel <<% 8) | level(lit + dark + glow_ramps[color].at(band, sine))
-  }
-
-  pixel
-}
-
-inline fn band_of(sine: F32) -> Band {
-  var band: u32 = 0
-  for stop in 1..stops.size - 1 {
-    band = if sine >= edges[stop] { u32(stop) } else { band }
-  }
-
-  band
-}
-
-// Returns alpha, red, green or blue, in that order.
-inline fn channel(pixel: u32, index: Int) -> F32 {
-  require 0 <= index < 4
-
-  F32((pixel >> (24 - 8 * index)) & 0xff)
-}
-
-inline fn level(value: F32) -> u32 { u32((value + 0.5).to_int_clamped(0, 255)) }

@@ -1,0 +1,91 @@
+// Shades one pixel, in single precision and with no branches, so that loops of it are vectorized.
+
+import ./twilight { Stop, stops }
+
+// The sine of the sun's height at each stop.
+pub const edges = stop_sines()
+pub const full_night = edges[0]
+pub const full_day = edges[stops.size - 1]
+
+// One number of a stop, as a straight line in the sine for each band between two stops. Eight F32s
+// fill a vector, so every lane finds its own band's line in a single shuffle.
+data Ramp { starts: [F32; 8], slopes: [F32; 8] }
+
+type Band = u32 where it < 8
+
+const night_ramp = ramp_of(stop => stop.night)
+const day_ramps = color_ramps(stop => stop.day)
+const glow_ramps = color_ramps(stop => stop.glow)
+
+fn stop_sines() -> [F32; 8] {
+  var sines = [F32(0); 8]
+  for at, stop in stops { sines[at] = F32(stop.sine()) }
+  sines
+}
+
+fn color_ramps(colors: fn(Stop) -> [F64; 3]) -> [Ramp; 3] {
+  [
+    ramp_of(stop => colors(stop)[0]),
+    ramp_of(stop => colors(stop)[1]),
+    ramp_of(stop => colors(stop)[2]),
+  ]
+}
+
+fn ramp_of(value: fn(Stop) -> F64) -> Ramp {
+  var ramp = Ramp { starts: [0.0; 8], slopes: [0.0; 8] }
+  for band in 0..stops.size - 1 {
+    (low, high) = (stops[band], stops[band + 1])
+    slope = (value(high) - value(low)) / (high.sine() - low.sine())
+    ramp.slopes[band] = F32(slope)
+    ramp.starts[band] = F32(value(low) - slope * low.sine())
+  }
+
+  ramp
+}
+
+inline fn Ramp.at(self, band: Band, sine: F32) -> F32 { @starts[band] + @slopes[band] * sine }
+
+// In full daylight a pixel is the day picture's, and in full night it's the night picture's.
+pub spec fn is_exact(pixel: u32, day: u32, night: u32, sine: F32) -> Bool {
+  (if sine >= full_day { pixel == day }) and (if sine <= full_night { pixel == night })
+}
+
+pub inline fn shade_pixel(day: u32, night: u32, sine: F32) -> u32 {
+  claim is_exact(result, day, night, sine)
+
+  mixed = twilight_pixel(day, night, sine)
+  if sine >= full_day { day } else if sine <= full_night { night } else { mixed }
+}
+
+inline fn twilight_pixel(day: u32, night: u32, sine: F32) -> u32 {
+  band = band_of(sine)
+  night_share = night_ramp.at(band, sine)
+  alpha = channel(day, 0) + (channel(night, 0) - channel(day, 0)) * night_share
+
+  var pixel = level(alpha)
+  for color in 0..3 {
+    lit = channel(day, color + 1) * day_ramps[color].at(band, sine)
+    dark = channel(night, color + 1) * night_share
+    pixel = (pixel <<% 8) | level(lit + dark + glow_ramps[color].at(band, sine))
+  }
+
+  pixel
+}
+
+inline fn band_of(sine: F32) -> Band {
+  var band: u32 = 0
+  for stop in 1..stops.size - 1 {
+    band = if sine >= edges[stop] { u32(stop) } else { band }
+  }
+
+  band
+}
+
+// Returns alpha, red, green or blue, in that order.
+inline fn channel(pixel: u32, index: Int) -> F32 {
+  require 0 <= index < 4
+
+  F32((pixel >> (24 - 8 * index)) & 0xff)
+}
+
+inline fn level(value: F32) -> u32 { u32((value + 0.5).to_int_clamped(0, 255)) }

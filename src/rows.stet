@@ -1,0 +1,63 @@
+// Shades one row of the map.
+
+import ./blend { full_day, full_night, is_exact, shade_pixel }
+
+// How many pixels are shaded side by side.
+pub const lanes = 16
+
+// How the sun's height varies along one row of pixels.
+pub data RowLight { offset: F32, swing: F32 }
+
+pub inline fn RowLight.sine(self, cosine: F32) -> F32 { @offset + @swing * cosine }
+
+pub simd fn shade_row(edit out: [u32], day: [u32], night: [u32], cosines: [F32], light: RowLight) {
+  require day.size == out.size, night.size == out.size, cosines.size == out.size
+
+  claim every x in 0..out.size { is_exact(out[x], day[x], night[x], light.sine(cosines[x])) }
+
+  var at: Size = 0
+  while at + lanes <= out.size {
+    invariant every x in 0..at { is_exact(out[x], day[x], night[x], light.sine(cosines[x])) }
+
+    block = shade_block(day, night, cosines, light, at)
+    for k in 0..lanes { out[at + k] = block[k] }
+    at += lanes
+  }
+
+  for x in at..out.size {
+    out[x] = shade_pixel(day[x], night[x], light.sine(cosines[x]))
+  }
+}
+
+// Most blocks are all day or all night. Those are copied, and the other picture isn't even read.
+inline fn shade_block(
+  day: [u32],
+  night: [u32],
+  cosines: [F32],
+  light: RowLight,
+  at: Size,
+) -> [u32; lanes] {
+  require at + lanes <= day.size, night.size == day.size, cosines.size == day.size
+
+  claim every x in at..at + lanes {
+    is_exact(result[x - at], day[x], night[x], light.sine(cosines[x]))
+  }
+
+  var sines = [F32(0); lanes], not_day: u32 = 0, not_night: u32 = 0
+  for k in 0..lanes { sines[k] = light.sine(cosines[at + k]) }
+  for k in 0..lanes {
+    not_day |= if sines[k] >= full_day { 0 } else { u32(1) << k }
+    not_night |= if sines[k] <= full_night { 0 } else { u32(1) << k }
+  }
+
+  var block = [u32(0); lanes]
+  if not_day == 0 {
+    for k in 0..lanes { block[k] = day[at + k] }
+  } else if not_night == 0 {
+    for k in 0..lanes { block[k] = night[at + k] }
+  } else {
+    for k in 0..lanes { block[k] = shade_pixel(day[at + k], night[at + k], sines[k]) }
+  }
+
+  block
+}
