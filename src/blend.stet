@@ -11,11 +11,27 @@ pub const full_day = edges[stops.size - 1]
 // fill a vector, so every lane finds its own band's line in a single shuffle.
 data Ramp { starts: [F32; 8], slopes: [F32; 8] }
 
-type Band = u32 where it < 8
+pub type Band = u32 where it < 8
 
 const night_ramp = ramp_of(stop => stop.night)
 const day_ramps = color_ramps(stop => stop.day)
 const glow_ramps = color_ramps(stop => stop.glow)
+
+// The glow of each color, times that color's unit in a pixel.
+const placed_glow_ramps =
+  color_ramps(stop => [stop.glow[0] * 65_536.0, stop.glow[1] * 256.0, stop.glow[2]])
+
+// Whether the night picture has any part in each band.
+pub const has_night = bands_with_night()
+
+fn bands_with_night() -> [Bool; 8] {
+  var found = [false; 8]
+  for band in 0..8 {
+    found[band] = night_ramp.starts[band] != 0.0 or night_ramp.slopes[band] != 0.0
+  }
+
+  found
+}
 
 fn stop_sines() -> [F32; 8] {
   var sines = [F32(0); 8]
@@ -70,6 +86,39 @@ inline fn twilight_pixel(day: u32, night: u32, sine: F32) -> u32 {
   }
 
   pixel
+}
+
+// The same as `band_of(sine) == band`, for a sine that's in twilight, and false for any other.
+pub inline fn is_in_band(sine: F32, band: Band) -> Bool {
+  require band < 7
+
+  is_above = if band == 0 { not (sine <= full_night) } else { sine >= edges[band] }
+  is_above & (not (sine >= edges[band + 1]))
+}
+
+// Returns the alpha of `twilight_pixel`.
+pub inline fn alpha_in_band(day: u32, night: u32, sine: F32, band: Band) -> u32 {
+  level(channel(day, 0) + (channel(night, 0) - channel(day, 0)) * night_ramp.at(band, sine))
+}
+
+// Returns the red, green and blue of `twilight_pixel`.
+pub inline fn colors_in_band(day: u32, night: u32, sine: F32, band: Band) -> u32 {
+  placed_color(day, night, sine, band, 0)
+    | placed_color(day, night, sine, band, 1)
+    | placed_color(day, night, sine, band, 2)
+}
+
+// Mixes a color where it lies in the pixel, which saves three shifts. That multiplies every term by
+// a power of two, so it doesn't change how any of them is rounded.
+inline fn placed_color(day: u32, night: u32, sine: F32, band: Band, color: Int) -> u32 {
+  require 0 <= color < 3
+
+  unit = u32(1) << (16 - 8 * color)
+  mask = 255 * unit
+  lit = F32(day & mask) * day_ramps[color].at(band, sine)
+  mixed = if has_night[band] { lit + F32(night & mask) * night_ramp.at(band, sine) } else { lit }
+  value = mixed + placed_glow_ramps[color].at(band, sine)
+  u32((value + 0.5 * F32(unit)).to_int_clamped(0, mask)) & mask
 }
 
 inline fn band_of(sine: F32) -> Band {

@@ -1,9 +1,13 @@
 // Shades one row of the map.
 
 import ./blend { full_day, full_night, is_exact, shade_pixel }
+import ./runs
 
 // How many pixels are shaded side by side.
 pub const lanes = 16
+
+// In a narrower row, the runs are too short to be worth finding.
+const least_run_width = 512
 
 // How the sun's height varies along one row of pixels.
 pub data RowLight { offset: F32, swing: F32 }
@@ -13,19 +17,23 @@ pub inline fn RowLight.sine(self, cosine: F32) -> F32 { @offset + @swing * cosin
 pub simd fn shade_row(edit out: [u32], day: [u32], night: [u32], cosines: [F32], light: RowLight) {
   require day.size == out.size, night.size == out.size, cosines.size == out.size
 
-  claim every x in 0..out.size { is_exact(out[x], day[x], night[x], light.sine(cosines[x])) }
+  tested claim every x in 0..out.size { is_exact(out[x], day[x], night[x], light.sine(cosines[x])) }
 
-  var at: Size = 0
-  while at + lanes <= out.size {
-    invariant every x in 0..at { is_exact(out[x], day[x], night[x], light.sine(cosines[x])) }
+  if out.size < lanes {
+    for x in 0..out.size {
+      out[x] = shade_pixel(day[x], night[x], light.sine(cosines[x]))
+    }
 
-    block = shade_block(day, night, cosines, light, at)
-    for k in 0..lanes { out[at + k] = block[k] }
-    at += lanes
+    return
   }
 
-  for x in at..out.size {
-    out[x] = shade_pixel(day[x], night[x], light.sine(cosines[x]))
+  var done: Size = 0
+  if out.size >= least_run_width { done = runs.shade_runs(edit out, day, night, cosines, light) }
+  while done < out.size {
+    at = min(done, out.size - lanes)  // The last block may overlap the one before it.
+    block = shade_block(day, night, cosines, light, at)
+    for k in 0..lanes { out[at + k] = block[k] }
+    done = at + lanes
   }
 }
 

@@ -1,0 +1,134 @@
+// Shades a wide row in runs of pixels that are all day, all night, or all in one band of twilight.
+//
+// Day and night are copied, and a band is blended with its own ramps as constants, so no pixel has
+// to look them up. A run is drawn a whole block at a time, and spills past its end. The next run
+// starts at the first pixel that didn't belong, and draws over the spill.
+
+import ./blend { Band, edges, full_day, full_night, is_exact }
+import ./rows { RowLight, lanes }
+
+// Returns how many pixels are finished. That's all but the last few, which don't fill a block.
+pub simd fn shade_runs(
+  edit out: [u32],
+  day: [u32],
+  night: [u32],
+  cosines: [F32],
+  light: RowLight,
+) -> Size {
+  require day.size == out.size, night.size == out.size, cosines.size == out.size
+
+  var at: Size = 0
+  while at + lanes <= out.size {
+    sine = light.sine(cosines[at])
+
+    // Each band is a literal, so that it gets its own copy of the loop.
+    at = if sine >= full_day {
+      copy_run(edit out, day, cosines, light, at, next => next >= full_day)
+    } else if sine <= full_night {
+      copy_run(edit out, night, cosines, light, at, next => next <= full_night)
+    } else if sine >= edges[5] {
+      blend_run(edit out, day, night, cosines, light, at, 5)
+    } else if sine >= edges[4] {
+      blend_run(edit out, day, night, cosines, light, at, 4)
+    } else if sine >= edges[3] {
+      blend_run(edit out, day, night, cosines, light, at, 3)
+    } else if sine >= edges[2] {
+      blend_run(edit out, day, night, cosines, light, at, 2)
+    } else if sine >= edges[1] {
+      blend_run(edit out, day, night, cosines, light, at, 1)
+    } else {
+      blend_run(edit out, day, night, cosines, light, at, 0)
+    }
+  }
+
+  at
+}
+
+// Copies pixels for as long as their sines belong, and returns where it stopped.
+inline fn copy_run(
+  edit out: [u32],
+  picture: [u32],
+  cosines: [F32],
+  light: RowLight,
+  start: Size,
+  belongs: fn(F32) -> Bool,
+) -> Size {
+  require picture.size == out.size, cosines.size == out.size
+
+  var at = start
+  while at + lanes <= out.size {
+    var block = [u32(0); lanes], outside: u32 = 0
+    for k in 0..lanes { block[k] = picture[at + k] }
+    for k in 0..lanes { out[at + k] = block[k] }
+    for k in 0..lanes {
+      outside |= if belongs(light.sine(cosines[at + k])) { 0 } else { u32(1) << k }
+    }
+
+    if outside != 0 { return at + outside.trailing_zeros() }
+
+    // After the first, the blocks line up with the row's cache lines.
+    at = at / lanes * lanes + lanes
+  }
+
+  at
+}
+
+// Blends pixels for as long as they're in the band, and returns where it stopped.
+inline fn blend_run(
+  edit out: [u32],
+  day: [u32],
+  night: [u32],
+  cosines: [F32],
+  light: RowLight,
+  start: Size,
+  band: Band,
+) -> Size {
+  require day.size == out.size, night.size == out.size, cosines.size == out.size, band < 6
+
+  var at = start
+  while at + lanes <= out.size {
+    var sines = [F32(0); lanes], outside: u32 = 0
+    for k in 0..lanes { sines[k] = light.sine(cosines[at + k]) }
+    for k in 0..lanes {
+      outside |= if blend.is_in_band(sines[k], band) { 0 } else { u32(1) << k }
+    }
+
+    block = blend_block(day, night, sines, at, band)
+    for k in 0..lanes { out[at + k] = block[k] }
+    if outside != 0 { return at + outside.trailing_zeros() }
+    at += lanes
+  }
+
+  at
+}
+
+inline fn blend_block(
+  day: [u32],
+  night: [u32],
+  sines: [F32; lanes],
+  at: Size,
+  band: Band,
+) -> [u32; lanes] {
+  require at + lanes <= day.size, night.size == day.size
+
+  var block = [u32(0); lanes], fading: u32 = 0
+  for k in 0..lanes {
+    colors = blend.colors_in_band(day[at + k], night[at + k], sines[k], band)
+    block[k] = (day[at + k] & 0xff00_0000) | colors
+  }
+
+  // Alpha is the day picture's unless the night picture has another, and a part in the mix.
+  if not blend.has_night[band] { return block }
+  for k in 0..lanes {
+    fading |= if (day[at + k] ^ night[at + k]) > 0xff_ffff { u32(1) << k } else { 0 }
+  }
+
+  if fading != 0 {
+    for k in 0..lanes {
+      alpha = blend.alpha_in_band(day[at + k], night[at + k], sines[k], band)
+      block[k] = (alpha <<% 24) | (block[k] & 0xff_ffff)
+    }
+  }
+
+  block
+}
