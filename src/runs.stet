@@ -3,6 +3,10 @@
 // Day and night are copied, and a band is blended with its own ramps as constants, so no pixel has
 // to look them up. A run is drawn a whole block at a time, and spills past its end. The next run
 // starts at the first pixel that didn't belong, and draws over the spill.
+//
+// The processor can't foresee where a row switches from one picture to the other. But the next row
+// will switch at nearly the same places, so each block prefetches the pixels that are below its
+// own.
 
 import ./blend { Band, edges, full_day, full_night, is_exact }
 import ./rows { RowLight, lanes }
@@ -57,6 +61,8 @@ inline fn copy_run(
 
   var at = start
   while at + lanes <= out.size {
+    picture.prefetch(at + out.size)
+
     var block = [u32(0); lanes], outside: u32 = 0
     for k in 0..lanes { block[k] = picture[at + k] }
     for k in 0..lanes { out[at + k] = block[k] }
@@ -87,6 +93,9 @@ inline fn blend_run(
 
   var at = start
   while at + lanes <= out.size {
+    day.prefetch(at + out.size)
+    if blend.has_night[band] { night.prefetch(at + out.size) }
+
     var sines = [F32(0); lanes], outside: u32 = 0
     for k in 0..lanes { sines[k] = light.sine(cosines[at + k]) }
     for k in 0..lanes {
