@@ -4,7 +4,7 @@
 // time that the sun changes from down to up or back, so the date line can't add or lose one.
 
 import ./globe { Place }
-import ./route { Leg, Route }
+import ./route { Leg, Route, are_joined }
 import ./sun
 
 pub type SunEventKind = sunrise | sunset
@@ -55,14 +55,30 @@ pub fn sun_events(route: Route) -> List<SunEvent> {
   claim if result.first() is some(first) { (first.kind == :sunset) == departs_in_sun }
   claim is_up_after(departs_in_sun, result) == arrives_in_sun
 
-  var events = List<SunEvent>(), time = route.departure()
+  if route.known_events is some(known) { known } else { search(route.legs) }
+}
+
+// Follows the flight from its departure to its arrival.
+internal fn search(legs: [Leg]) -> List<SunEvent> {
+  require legs.size > 0
+  proved require are_joined(legs)
+
+  spec last = legs[legs.size - 1]
+  spec departs_in_sun = clearance_at(legs[0], legs[0].start) > 0.0
+
+  claim alternates(result)
+  claim every event in result { legs[0].start < event.time <= last.end }
+  claim if result.first() is some(first) { (first.kind == :sunset) == departs_in_sun }
+  claim is_up_after(departs_in_sun, result) == (clearance_at(last, last.end) > 0.0)
+
+  var events = List<SunEvent>(), time = legs[0].start
 
   // This carries over from leg to leg, so a sunrise right at a waypoint is reported only once.
-  var clearance = clearance_at(route.legs[0], time)
-  for at, leg in route.legs {
-    invariant time == if at == 0 { route.departure() } else { route.legs[at - 1].end }
-    invariant route.departure() <= time
-    invariant every event in events { route.departure() < event.time <= time }
+  var clearance = clearance_at(legs[0], time)
+  for at, leg in legs {
+    invariant time == if at == 0 { legs[0].start } else { legs[at - 1].end }
+    invariant legs[0].start <= time
+    invariant every event in events { legs[0].start < event.time <= time }
     invariant if events.first() is some(first) { (first.kind == :sunset) == departs_in_sun }
     invariant is_up_after(departs_in_sun, events) == (clearance > 0.0)
 

@@ -94,3 +94,16 @@ test "a year on the date line has one sunrise and one sunset a day" {
   expect events.size == 2 * 365
   for at, event in events { expect (event.kind == :sunrise) == (at % 2 == 0) }
 }
+
+test "a route has the same events whether it found them early or waits to be asked" {
+  (end, is_early) = each(("2027-03-22 00:00", true), ("2027-03-22 00:01", false))
+  route = standing(0.0, 0.0, "2027-03-20 00:00", end)
+  expect (route.known_events is not none) == is_early
+  expect kinds(sun_events(route)) == [:sunrise, :sunset, :sunrise, :sunset]
+  expect sun_events(route) == search(route.legs)
+}
+
+test "a route of thousands of years is made at once" {
+  route = standing(0.0, 0.0, "2027-01-01 00:00", "9027-01-01 00:00")
+  expect route.place_at(utc("5000-01-01 00:00")) is not none
+}

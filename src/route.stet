@@ -1,6 +1,7 @@
 // A planned route. From each waypoint to the next, the aircraft follows the shortest great circle
 // at a steady speed, and climbs or descends at a steady rate.
 
+import ./events { SunEvent }
 import ./globe { Latitude, Place, Vector }
 
 pub data Waypoint {
@@ -46,8 +47,22 @@ internal data Leg {
   end_altitude: F64,
 } where start < end
 
-pub type Route { internal readonly legs: List<Leg> } where legs.size > 0
-  claim every i in 1..@legs.size { @legs[i].start == @legs[i - 1].end }
+// A map asks for the same sunrises and sunsets in every frame, so a route finds them when it's
+// made. That takes longer the longer it lasts, so a route that lasts more than this waits to be
+// asked.
+const longest_searched_early = 48h
+
+pub type Route {
+  internal readonly legs: List<Leg>,
+  internal readonly known_events: List<SunEvent>?,
+} where legs.size > 0
+  claim are_joined(@legs)
+  claim if @known_events is some(known) { identical(known, events.search(@legs)) }
+
+// Each leg starts when the one before it ends.
+internal spec fn are_joined(legs: [Leg]) -> Bool {
+  every i in 1..legs.size { legs[i].start == legs[i - 1].end }
+}
 
 pub fn Route.new(waypoints: [Waypoint]) -> Route fails RouteError {
   claim if succeeds {
@@ -61,7 +76,9 @@ pub fn Route.new(waypoints: [Waypoint]) -> Route fails RouteError {
   var legs = List<Leg>()
   for at in 1..waypoints.size { legs.push(leg_between(waypoints[at - 1], waypoints[at], at)) }
 
-  Route { legs }
+  is_short = legs[legs.size - 1].end - legs[0].start <= longest_searched_early
+  known_events = if is_short { events.search(legs) } else { none }
+  Route { legs, known_events }
 }
 
 pub fn Route.departure(self) -> Moment { @legs[0].start }
