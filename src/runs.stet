@@ -11,6 +11,12 @@
 import ./blend { Band, edges, full_day, full_night, is_exact }
 import ./rows { RowLight, lanes }
 
+// How many pixels ahead the frame is prefetched.
+const write_ahead = 512
+
+// Blending a block takes about as long as it takes memory to deliver this many.
+const fetches_per_blend = 4
+
 // Returns how many pixels are finished. That's all but the last few, which don't fill a block.
 pub simd fn shade_runs(
   edit out: [u32],
@@ -21,7 +27,7 @@ pub simd fn shade_runs(
 ) -> Size {
   require day.size == out.size, night.size == out.size, cosines.size == out.size
 
-  var at: Size = 0
+  var at: Size = 0, fetched: Size = 0
   while at + lanes <= out.size {
     sine = light.sine(cosines[at])
 
@@ -31,17 +37,17 @@ pub simd fn shade_runs(
     } else if sine <= full_night {
       copy_run(edit out, night, cosines, light, at, next => next <= full_night)
     } else if sine >= edges[5] {
-      blend_run(edit out, day, night, cosines, light, at, 5)
+      blend_run(edit out, edit fetched, day, night, cosines, light, at, 5)
     } else if sine >= edges[4] {
-      blend_run(edit out, day, night, cosines, light, at, 4)
+      blend_run(edit out, edit fetched, day, night, cosines, light, at, 4)
     } else if sine >= edges[3] {
-      blend_run(edit out, day, night, cosines, light, at, 3)
+      blend_run(edit out, edit fetched, day, night, cosines, light, at, 3)
     } else if sine >= edges[2] {
-      blend_run(edit out, day, night, cosines, light, at, 2)
+      blend_run(edit out, edit fetched, day, night, cosines, light, at, 2)
     } else if sine >= edges[1] {
-      blend_run(edit out, day, night, cosines, light, at, 1)
+      blend_run(edit out, edit fetched, day, night, cosines, light, at, 1)
     } else {
-      blend_run(edit out, day, night, cosines, light, at, 0)
+      blend_run(edit out, edit fetched, day, night, cosines, light, at, 0)
     }
   }
 
@@ -61,6 +67,7 @@ inline fn copy_run(
 
   var at = start
   while at + lanes <= out.size {
+    out.prefetch(at + write_ahead)
     picture.prefetch(at + out.size)
 
     var block = [u32(0); lanes], outside: u32 = 0
@@ -82,6 +89,7 @@ inline fn copy_run(
 // Blends pixels for as long as they're in the band, and returns where it stopped.
 inline fn blend_run(
   edit out: [u32],
+  edit fetched: Size,
   day: [u32],
   night: [u32],
   cosines: [F32],
@@ -93,8 +101,10 @@ inline fn blend_run(
 
   var at = start
   while at + lanes <= out.size {
+    out.prefetch(at + write_ahead)
     day.prefetch(at + out.size)
     if blend.has_night[band] { night.prefetch(at + out.size) }
+    fetch_next_row(edit fetched, day, night, cosines, light)
 
     var sines = [F32(0); lanes], outside: u32 = 0
     for k in 0..lanes { sines[k] = light.sine(cosines[at + k]) }
@@ -109,6 +119,23 @@ inline fn blend_run(
   }
 
   at
+}
+
+// Memory would be idle during a blend, and then the copies would wait for it. So each blend also
+// prefetches a few more blocks of the next row, from its left end on. `fetched` is how far that
+// got.
+inline fn fetch_next_row(
+  edit fetched: Size,
+  day: [u32],
+  night: [u32],
+  cosines: [F32],
+  light: RowLight,
+) {
+  if fetched >= cosines.size { return }
+
+  picture = if light.sine(cosines[fetched]) > 0.0 { day } else { night }
+  for block in 0..fetches_per_blend { picture.prefetch(cosines.size + fetched + block * lanes) }
+  fetched = min(fetched + fetches_per_blend * lanes, cosines.size)
 }
 
 inline fn blend_block(
