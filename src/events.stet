@@ -43,6 +43,18 @@ spec fn is_up_after(was_up: Bool, events: [SunEvent]) -> Bool {
   if events.last() is some(event) { event.kind == :sunrise } else { was_up }
 }
 
+// What `sun_events` claims, in a form that a route can claim of the events that it keeps.
+internal spec fn fit_flight(events: [SunEvent], legs: [Leg]) -> Bool {
+  require legs.size > 0
+
+  (first_leg, last_leg) = (legs[0], legs[legs.size - 1])
+  departs_in_sun = clearance_at(first_leg, first_leg.start) > 0.0
+  alternates(events)
+    and (every event in events { first_leg.start < event.time <= last_leg.end })
+    and (if events.first() is some(first) { (first.kind == :sunset) == departs_in_sun })
+    and is_up_after(departs_in_sun, events) == (clearance_at(last_leg, last_leg.end) > 0.0)
+}
+
 // Returns the whole flight's sunrises and sunsets, each within a second after it happens.
 pub fn sun_events(route: Route) -> List<SunEvent> {
   spec departs_in_sun = clearance_at(route.legs[0], route.departure()) > 0.0
@@ -63,13 +75,9 @@ internal fn search(legs: [Leg]) -> List<SunEvent> {
   require legs.size > 0
   proved require are_joined(legs)
 
-  spec last = legs[legs.size - 1]
   spec departs_in_sun = clearance_at(legs[0], legs[0].start) > 0.0
 
-  claim alternates(result)
-  claim every event in result { legs[0].start < event.time <= last.end }
-  claim if result.first() is some(first) { (first.kind == :sunset) == departs_in_sun }
-  claim is_up_after(departs_in_sun, result) == (clearance_at(last, last.end) > 0.0)
+  claim fit_flight(result, legs)
 
   var events = List<SunEvent>(), time = legs[0].start
 

@@ -30,9 +30,7 @@ pub fn Picture.new(width: Size, height: Size, take pixels: List<u32>) -> Picture
 }
 
 // Returns the latitude at the center of a row of pixels.
-pub fn Picture.latitude_of(self, row: Size) -> F64 {
-  90.0 - 180.0 * (F64(row) + 0.5) / F64(@height)
-}
+pub fn Picture.latitude_of(self, row: Int) -> F64 { 90.0 - 180.0 * (F64(row) + 0.5) / F64(@height) }
 
 // Returns the longitude at the center of a column of pixels.
 pub fn Picture.longitude_of(self, column: Size) -> F64 {

@@ -58,6 +58,7 @@ pub type Route {
 } where legs.size > 0
   claim are_joined(@legs)
   claim if @known_events is some(known) { identical(known, events.search(@legs)) }
+  claim if @known_events is some(known) { events.fit_flight(known, @legs) }
 
 // Each leg starts when the one before it ends.
 internal spec fn are_joined(legs: [Leg]) -> Bool {

@@ -27,8 +27,15 @@ pub simd fn shade_runs(
 ) -> Size {
   require day.size == out.size, night.size == out.size, cosines.size == out.size
 
+  claim result <= out.size
+  claim every x in 0..result { is_exact(out[x], day[x], night[x], light.sine(cosines[x])) }
+
   var at: Size = 0, fetched: Size = 0
   while at + lanes <= out.size {
+    invariant at <= out.size
+    invariant every x in 0..at { is_exact(out[x], day[x], night[x], light.sine(cosines[x])) }
+    decreases out.size - at
+
     sine = light.sine(cosines[at])
 
     // Each band is a literal, so that it gets its own copy of the loop.
@@ -63,10 +70,21 @@ inline fn copy_run(
   start: Size,
   belongs: fn(F32) -> Bool,
 ) -> Size {
-  require picture.size == out.size, cosines.size == out.size
+  require picture.size == out.size, cosines.size == out.size, start + lanes <= out.size
+
+  claim start <= result <= out.size
+  claim if belongs(light.sine(cosines[start])) { result > start }
+  claim every x in 0..start { out[x] == (old out)[x] }
+  claim every x in start..result { out[x] == picture[x] }
+  claim every x in start..result { belongs(light.sine(cosines[x])) }
 
   var at = start
   while at + lanes <= out.size {
+    invariant start <= at <= out.size
+    invariant every x in 0..start { out[x] == (old out)[x] }
+    invariant every x in start..at { out[x] == picture[x] }
+    invariant every x in start..at { belongs(light.sine(cosines[x])) }
+
     out.prefetch(at + write_ahead)
     picture.prefetch(at + out.size)
 
@@ -98,9 +116,19 @@ inline fn blend_run(
   band: Band,
 ) -> Size {
   require day.size == out.size, night.size == out.size, cosines.size == out.size, band < 6
+  require start + lanes <= out.size
+
+  claim start <= result <= out.size
+  claim if blend.is_in_band(light.sine(cosines[start]), band) { result > start }
+  claim every x in 0..start { out[x] == (old out)[x] }
+  claim every x in start..result { blend.is_in_band(light.sine(cosines[x]), band) }
 
   var at = start
   while at + lanes <= out.size {
+    invariant start <= at <= out.size
+    invariant every x in 0..start { out[x] == (old out)[x] }
+    invariant every x in start..at { blend.is_in_band(light.sine(cosines[x]), band) }
+
     out.prefetch(at + write_ahead)
     day.prefetch(at + out.size)
     if blend.has_night[band] { night.prefetch(at + out.size) }

@@ -32,9 +32,9 @@ pub fn shade_into(edit frame: [u32], day: Picture, night: Picture, time: Moment)
   claim succeeds
     == (day.width == night.width and day.height == night.height and frame.size == day.pixels.size)
   claim if fails { frame == old frame }
-  tested claim if succeeds {
-    every y in 0..day.height {
-      is_exact_row(frame, day, night, y, sun.direction(time).place())
+  claim if succeeds {
+    every at in 0..frame.size {
+      is_exact_at(frame[at], day, night, at, sun.direction(time).place())
     }
   }
 
@@ -49,34 +49,65 @@ pub fn shade_into(edit frame: [u32], day: Picture, night: Picture, time: Moment)
   cosines = column_cosines(day, overhead)
   strip_rows = lanes * least_strip_size.ceil_div(lanes * width)
   frame.parallel_chunks(strip_rows * width, (start, edit strip) => {
-    shade_strip(edit strip, start / width, day, night, cosines, overhead)
+    invariant every at in 0..min(start, frame.size) {
+      is_exact_at(frame[at], day, night, at, overhead)
+    }
+
+    shade_strip(edit strip, start, day, night, cosines, overhead)
   })
 }
 
-// Draws the whole rows that `strip` holds, starting with row `top` of the map.
+// Draws a strip of whole rows, which begins at the map's pixel `start`.
 fn shade_strip(
   edit strip: [u32],
-  top: Size,
+  start: Size,
   day: Picture,
   night: Picture,
   cosines: [F32],
   overhead: Place,
 ) {
-  width = cosines.size
-  var lights = row_lights(day, top, overhead)
-  for y in 0..strip.size / width {
-    if y > 0 and y % lanes == 0 { lights = row_lights(day, top + y, overhead) }
+  require day.width > 0, start % day.width == 0
+  proved require are_cosines(cosines, day, overhead)
+
+  claim every x in 0..strip.size { is_exact_at(strip[x], day, night, start + x, overhead) }
+
+  width = day.width
+  var done: Size = 0, row = start / width, top = row, lights = row_lights(day, top, overhead)
+  while done < strip.size {
+    invariant start + done == row * width
+    invariant 0 <= top <= row <= top + lanes and are_lights(lights, day, top, overhead)
+    invariant every x in 0..done { is_exact_at(strip[x], day, night, start + x, overhead) }
+
+    if row == top + lanes { (top, lights) = (row, row_lights(day, row, overhead)) }
+    first = start + done
+    light = lights.at(row - top)
+    prove identical(light, row_light(day, row, overhead))
     shade_row(
-      edit strip.chunk(y, width),
-      day.pixels.chunk(top + y, width),
-      night.pixels.chunk(top + y, width),
+      edit strip[done..done + width],
+      day.pixels[first..first + width],
+      night.pixels[first..first + width],
       cosines,
-      lights.at(y % lanes),
+      light,
     )
+
+    proof row_is_exact(strip[done..done + width], day, night, cosines, row, overhead)
+    prove every x in done..done + width {
+      is_exact_at(strip[x], day, night, start + x, overhead)
+    } by {
+      prove is_exact_at(
+        strip[done..done + width][x - done],
+        day,
+        night,
+        row * width + (x - done),
+        overhead,
+      )
+    }
+
+    (done, row) = (done + width, row + 1)
   }
 }
 
-inline fn row_light(map: Picture, row: Size, overhead: Place) -> RowLight {
+inline fn row_light(map: Picture, row: Int, overhead: Place) -> RowLight {
   (latitude, declination) = (map.latitude_of(row).to_radians(), overhead.latitude.to_radians())
   RowLight {
     offset: F32(latitude.sin() * declination.sin()),
@@ -86,6 +117,8 @@ inline fn row_light(map: Picture, row: Size, overhead: Place) -> RowLight {
 
 // Returns the lights of the rows from `top` on. It doesn't matter if some are past the last row.
 simd fn row_lights(map: Picture, top: Size, overhead: Place) -> RowLights {
+  claim are_lights(result, map, top, overhead)
+
   var offsets = [F32(0); lanes], swings = [F32(0); lanes]
   for k in 0..lanes {
     light = row_light(map, top + k, overhead)
@@ -101,29 +134,82 @@ inline fn column_cosine(map: Picture, column: Size, overhead: Place) -> F32 {
 }
 
 simd fn column_cosines(map: Picture, overhead: Place) -> List<F32> {
+  claim are_cosines(result, map, overhead)
+
   var cosines = List.filled(map.width, F32(0)), at: Size = 0
   while at + lanes <= cosines.size {
+    invariant every x in 0..at { identical(cosines[x], column_cosine(map, x, overhead)) }
+
     var block = [F32(0); lanes]
-    for k in 0..lanes { block[k] = column_cosine(map, at + k, overhead) }
+    for k in 0..lanes {
+      invariant every x in at..at + k { identical(block[x - at], column_cosine(map, x, overhead)) }
+
+      block[k] = column_cosine(map, at + k, overhead)
+    }
+
+    prove every x in at..at + lanes {
+      identical(block[x - at], column_cosine(map, x, overhead))
+    } by {
+      cases x - at
+    }
+
     for k in 0..lanes { cosines[at + k] = block[k] }
+    prove every x in at..at + lanes { identical(cosines[x], block[x - at]) }
     at += lanes
   }
 
-  for x in at..cosines.size { cosines[x] = column_cosine(map, x, overhead) }
+  for column in at..cosines.size {
+    invariant every x in 0..column { identical(cosines[x], column_cosine(map, x, overhead)) }
+
+    cosines[column] = column_cosine(map, column, overhead)
+  }
+
   cosines
 }
 
-spec fn is_exact_row(
-  frame: [u32],
+spec fn are_cosines(cosines: [F32], map: Picture, overhead: Place) -> Bool {
+  cosines.size == map.width
+    and every x in 0..map.width { identical(cosines[x], column_cosine(map, x, overhead)) }
+}
+
+spec fn are_lights(lights: RowLights, map: Picture, top: Size, overhead: Place) -> Bool {
+  every k in 0..lanes { identical(lights.at(k), row_light(map, top + k, overhead)) }
+}
+
+// Whether the map's pixel at an index is exact, if it's in full daylight or full night.
+spec fn is_exact_at(pixel: u32, day: Picture, night: Picture, at: Int, overhead: Place) -> Bool {
+  opaque
+
+  if day.width == 0 or not (0 <= at < min(day.pixels.size, night.pixels.size)) { return false }
+  light = row_light(day, at / day.width, overhead)
+  sine = light.sine(column_cosine(day, at % day.width, overhead))
+  is_exact(pixel, day.pixels[at], night.pixels[at], sine)
+}
+
+// Restates what `shade_row` claims, in terms of the whole map.
+proof fn row_is_exact(
+  pixels: [u32],
   day: Picture,
   night: Picture,
+  cosines: [F32],
   row: Size,
   overhead: Place,
-) -> Bool {
-  start = row * day.width
-  start + day.width <= min(frame.size, min(day.pixels.size, night.pixels.size))
-    and every x in 0..day.width {
-      sine = row_light(day, row, overhead).sine(column_cosine(day, x, overhead))
-      is_exact(frame[start + x], day.pixels[start + x], night.pixels[start + x], sine)
-    }
+) {
+  require pixels.size == day.width, are_cosines(cosines, day, overhead)
+  require row * day.width + day.width <= min(day.pixels.size, night.pixels.size)
+  require every x in 0..day.width {
+    at = row * day.width + x
+    is_exact(
+      pixels[x],
+      day.pixels[at],
+      night.pixels[at],
+      row_light(day, row, overhead).sine(cosines[x]),
+    )
+  }
+
+  claim every x in 0..day.width {
+    is_exact_at(pixels[x], day, night, row * day.width + x, overhead)
+  } by {
+    prove (row * day.width + x) / day.width == row and (row * day.width + x) % day.width == x
+  }
 }
