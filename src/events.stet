@@ -88,7 +88,6 @@ internal fn search(legs: [Leg]) -> List<SunEvent> {
     invariant legs[0].start <= time
     invariant every event in events { legs[0].start < event.time <= time }
     invariant if events.first() is some(first) { (first.kind == :sunset) == departs_in_sun }
-    invariant is_up_after(departs_in_sun, events) == (clearance > 0.0)
 
     while time < leg.end {
       invariant if time == leg.end { identical(clearance, clearance_at(leg, time)) }

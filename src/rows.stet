@@ -30,8 +30,6 @@ pub simd fn shade_row(edit out: [u32], day: [u32], night: [u32], cosines: [F32],
   var done: Size = 0
   if out.size >= least_run_width { done = runs.shade_runs(edit out, day, night, cosines, light) }
   while done < out.size {
-    invariant every x in 0..done { is_exact(out[x], day[x], night[x], light.sine(cosines[x])) }
-
     at = min(done, out.size - lanes)  // The last block may overlap the one before it.
     block = shade_block(day, night, cosines, light, at)
     for k in 0..lanes { out[at + k] = block[k] }

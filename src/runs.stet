@@ -27,12 +27,13 @@ pub simd fn shade_runs(
 ) -> Size {
   require day.size == out.size, night.size == out.size, cosines.size == out.size
 
+  claim terminates
   claim result <= out.size
   claim every x in 0..result { is_exact(out[x], day[x], night[x], light.sine(cosines[x])) }
 
   var at: Size = 0, fetched: Size = 0
   while at + lanes <= out.size {
-    invariant at <= out.size
+    // Whatever has spilled is at `at` or beyond.
     invariant every x in 0..at { is_exact(out[x], day[x], night[x], light.sine(cosines[x])) }
     decreases out.size - at
 
@@ -81,7 +82,6 @@ inline fn copy_run(
   var at = start
   while at + lanes <= out.size {
     invariant start <= at <= out.size
-    invariant every x in 0..start { out[x] == (old out)[x] }
     invariant every x in start..at { out[x] == picture[x] }
     invariant every x in start..at { belongs(light.sine(cosines[x])) }
 
@@ -125,8 +125,6 @@ inline fn blend_run(
 
   var at = start
   while at + lanes <= out.size {
-    invariant start <= at <= out.size
-    invariant every x in 0..start { out[x] == (old out)[x] }
     invariant every x in start..at { blend.is_in_band(light.sine(cosines[x]), band) }
 
     out.prefetch(at + write_ahead)

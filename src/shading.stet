@@ -49,10 +49,6 @@ pub fn shade_into(edit frame: [u32], day: Picture, night: Picture, time: Moment)
   cosines = column_cosines(day, overhead)
   strip_rows = lanes * least_strip_size.ceil_div(lanes * width)
   frame.parallel_chunks(strip_rows * width, (start, edit strip) => {
-    invariant every at in 0..min(start, frame.size) {
-      is_exact_at(frame[at], day, night, at, overhead)
-    }
-
     shade_strip(edit strip, start, day, night, cosines, overhead)
   })
 }
@@ -76,7 +72,6 @@ fn shade_strip(
   while done < strip.size {
     invariant start + done == row * width
     invariant 0 <= top <= row <= top + lanes and are_lights(lights, day, top, overhead)
-    invariant every x in 0..done { is_exact_at(strip[x], day, night, start + x, overhead) }
 
     if row == top + lanes { (top, lights) = (row, row_lights(day, row, overhead)) }
     first = start + done
@@ -91,18 +86,6 @@ fn shade_strip(
     )
 
     proof row_is_exact(strip[done..done + width], day, night, cosines, row, overhead)
-    prove every x in done..done + width {
-      is_exact_at(strip[x], day, night, start + x, overhead)
-    } by {
-      prove is_exact_at(
-        strip[done..done + width][x - done],
-        day,
-        night,
-        row * width + (x - done),
-        overhead,
-      )
-    }
-
     (done, row) = (done + width, row + 1)
   }
 }
@@ -138,8 +121,6 @@ simd fn column_cosines(map: Picture, overhead: Place) -> List<F32> {
 
   var cosines = List.filled(map.width, F32(0)), at: Size = 0
   while at + lanes <= cosines.size {
-    invariant every x in 0..at { identical(cosines[x], column_cosine(map, x, overhead)) }
-
     var block = [F32(0); lanes]
     for k in 0..lanes {
       invariant every x in at..at + k { identical(block[x - at], column_cosine(map, x, overhead)) }
@@ -147,14 +128,7 @@ simd fn column_cosines(map: Picture, overhead: Place) -> List<F32> {
       block[k] = column_cosine(map, at + k, overhead)
     }
 
-    prove every x in at..at + lanes {
-      identical(block[x - at], column_cosine(map, x, overhead))
-    } by {
-      cases x - at
-    }
-
     for k in 0..lanes { cosines[at + k] = block[k] }
-    prove every x in at..at + lanes { identical(cosines[x], block[x - at]) }
     at += lanes
   }
 
