@@ -53,16 +53,24 @@ model is good to about 0.01° from 1950 to 2050.
     tmp/demo tmp/map.bmp                        # an hour out of Tokyo
     tmp/demo tmp/map.bmp 2027-06-21T14:00:00Z   # or at any time
 
-    stet build bench/main.stet -o tmp/bench
-    tmp/bench
+    stet build bench/timelapse.stet -o tmp/timelapse   # whole flights, frame by frame
+    stet build bench/main.stet -o tmp/bench            # one map, beside the plain version
+    stet build bench/unusual.stet -o tmp/unusual       # tiny and oddly shaped inputs
 
-These times are for one core of a Xeon with AVX-512. With only AVX2, `shade_into` takes up to twice
-as long.
+These are the mean times of a frame in the time-lapse, with its sunrises and sunsets, on an AMD EPYC
+with AVX-512. With only AVX2, they're about half as long again.
 
-| Map | `shade_into` | `shade` | The plain version | Copying one picture |
+| Map | Cores | `render` | `shade_into` and `sun_events` | The plain version |
 |-|-:|-:|-:|-:|
-| 1920 × 1080 | 1.4 ms | 2 ms | 90 ms | 0.6 ms |
-| 3840 × 2160 | 8 ms | 11 ms | 350 ms | 3 ms |
+| 1920 × 1080 | 4 | 0.25 ms | 0.14 ms | |
+| 1920 × 1080 | 1 | 0.6 ms | 0.5 ms | 52 ms |
+| 3840 × 2160 | 4 | 1.1 ms | 0.7 ms | |
+| 3840 × 2160 | 1 | 3.3 ms | 2.5 ms | 210 ms |
+
+The shading uses all the cores that the program may, which `STET_CORES` limits, and the map is the
+same on any number. Besides the map, it allocates only 4 bytes for each column. Make a `Route` once
+and keep it: one of up to 48 hours finds its sunrises and sunsets when it's made, and a longer one
+each time that it's asked.
 
 ## What's proved
 
@@ -72,6 +80,7 @@ as long.
 - `shade_into` fails only when the sizes don't match, and then leaves the frame as it was.
 - Sunrises and sunsets alternate on every route, across the date line or not. They're in order of
   time, and within the flight. `render` gives none that's past.
+- The sunrises and sunsets that a route keeps are the same as a new search would find.
 - The whole flight's events lead from the sun's state at departure to its state at arrival. So a
   flight that leaves in the dark and lands in the sun always ends with a sunrise. Finding whether
   the sun is up is only tested.
@@ -81,6 +90,8 @@ as long.
 - The SIMD shading is within one color level of the plain version in src/plain.stet. That's tried on
   generated pictures and times, and on every pixel of built maps up to 3840 × 2160. The two share
   the solar model and the table of twilight colors.
+- The shortcuts for wide rows change no pixel. Generated rows are compared with shading one pixel at
+  a time, and built maps of nine sizes with fingerprints that were taken before any tuning.
 - No sunrise or sunset is missed or made up, and each has the right time, place and window.
   Generated flights are compared with a model that looks out every second. A glimpse of the sun
   that's shorter than a second may be missed.
