@@ -7,7 +7,7 @@ import ./runs
 pub const lanes = 16
 
 // In a narrower row, the runs are too short to be worth finding.
-const least_run_width = 800
+pub const least_run_width = 800
 
 // How the sun's height varies along one row of pixels.
 pub data RowLight { offset: F32, swing: F32 }

@@ -6,7 +6,7 @@ import ./globe
 type Width = Int where 0 <= it <= 70
 type Height = Int where 0 <= it <= 12
 
-test "a map is within one level of the plain one" (width: Width, height: Height, time: Moment) {
+fn expect_to_match_the_plain_map(width: Size, height: Size, time: Moment) {
   (day, night) = (noise(width, height, 1), noise(width, height, 2))
   map = shade(day, night, time)
   expect map.width == width and map.height == height
@@ -15,11 +15,22 @@ test "a map is within one level of the plain one" (width: Width, height: Height,
   }
 }
 
+test "a map is within one level of the plain one" (width: Width, height: Height, time: Moment) {
+  expect_to_match_the_plain_map(width, height, time)
+}
+
+test "so is a map that's wide enough for runs" (extra: Width, height: Height, time: Moment) {
+  set_time_limit(120s)
+  expect_to_match_the_plain_map(rows.least_run_width - 1 + extra, height, time)
+}
+
 test "full daylight and full night are exact, and only twilight is blended" (time: Moment) {
-  (day, night) = (noise(75, 20, 3), noise(75, 20, 4))
+  set_time_limit(120s)
+  (width, row_count) = each((75, 20), (rows.least_run_width + 5, 5))
+  (day, night) = (noise(width, row_count, 3), noise(width, row_count, 4))
   map = shade(day, night, time)
   for at, pixel in map.pixels {
-    place = plain.place_of(at, 75, 20)
+    place = plain.place_of(at, width, row_count)
     height = sun.height(globe.up_at(place.latitude, place.longitude), time)
     if height >= 6.0 { expect pixel == day.pixels[at] }
     if height <= -18.0 { expect pixel == night.pixels[at] }
@@ -60,9 +71,5 @@ test "an empty picture takes no time or memory, however long its other side is" 
 
 // Several strips, of which the last is short, and several groups of rows in each.
 test "each row of a tall map gets its own light" {
-  (day, night, time) = (noise(40, 900, 1), noise(40, 900, 2), utc("2027-05-07 06:00"))
-  map = shade(day, night, time)
-  for at, expected in plain.shade(day, night, time) {
-    expect plain.levels_apart(map.pixels[at], expected) <= 1
-  }
+  expect_to_match_the_plain_map(40, 900, utc("2027-05-07 06:00"))
 }

@@ -1,4 +1,5 @@
-// Checks the shading in a built program, at the sizes of real screens and in every season.
+// Checks the shading in a built program, at the sizes of real screens and in every season, and at
+// hundreds of other wide sizes and times.
 
 import flightmap { Picture }
 import random
@@ -27,16 +28,27 @@ fn count_wrong_pixels(day: Picture, night: Picture, time: Moment) -> Int {
   wrong
 }
 
+fn sizes_and_times() -> List<(Size, Size, Moment)> {
+  solstice = Moment.from_seconds(1_797_850_000)  // In December 2026.
+  var maps = List<(Size, Size, Moment)>(), rng = random.new(3)
+  for season, (width, height) in [(3840, 2160), (1366, 768), (1920, 1080), (1023, 511)] {
+    maps.push((width, height, solstice + season * (91 * 24h + 7h)))
+  }
+
+  for _ in 0..300 {
+    maps.push((800 + rng.below(3200), 1 + rng.below(70), solstice + rng.below(1 << 29) * 1s))
+  }
+
+  maps
+}
+
 fn main() -> u8 {
-  var time = Moment.from_seconds(1_797_850_000)  // The December solstice of 2026.
-  for (width, height) in [(3840, 2160), (1366, 768), (1920, 1080), (1023, 511)] {
+  for (width, height, time) in sizes_and_times() {
     wrong = count_wrong_pixels(noise(width, height, 1), noise(width, height, 2), time)
     if wrong > 0 {
       Log.line("{wrong} pixels of {width} by {height} are wrong at {time}")
       return 1
     }
-
-    time += 91 * 24h + 7h
   }
 
   0
