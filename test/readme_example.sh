@@ -1,0 +1,18 @@
+#!/bin/sh
+# Runs README.md's example as a user would, in a new program that adds this package.
+set -eu
+
+package=$PWD
+work=$(mktemp -d)
+trap 'rm -rf "$work"' EXIT
+
+cd "$work"
+stet new . tool empty
+stet add "$package" seatback/flightmap
+sed -n '/^```stet$/,/^```$/p' "$package/README.md" | grep -v '^```' > src/main.stet
+
+stet run src/main.stet > printed
+diff - printed <<END
+sunset at 2027-06-21T09:40:16.000Z, on the left
+sunrise at 2027-06-21T14:03:16.000Z, on the left
+END
