@@ -1,5 +1,5 @@
 #!/bin/sh
-# The maps have the same fingerprints on any number of cores, even more than the machine has.
+# The maps have the same fingerprints on any number of cores. A machine with fewer uses all it has.
 set -eu
 
 work=$(mktemp -d)
