@@ -86,12 +86,13 @@ fn look_out(from: Waypoint, to: Waypoint, time: Moment) -> Look {
   }
 }
 
-// Returns the first look after each time that the sun appears or disappears.
+// Returns the first look after each time that the sun appears or disappears. There's a look at each
+// waypoint too, and the seconds count from there.
 fn changes(waypoints: [Waypoint]) -> List<Look> {
   var seen = List<Look>(), last = look_out(waypoints[0], waypoints[1], waypoints[0].time)
   for at in 1..waypoints.size {
     while last.time < waypoints[at].time {
-      look = look_out(waypoints[at - 1], waypoints[at], last.time + 1s)
+      look = look_out(waypoints[at - 1], waypoints[at], min(last.time + 1s, waypoints[at].time))
       if look.is_sun_up != last.is_sun_up { seen.push(look) }
       last = look
     }
@@ -118,6 +119,34 @@ fn expect_to_match_the_model(waypoints: [Waypoint]) {
 test "a flight has the model's sunrises, sunsets and windows" (seed: u32) {
   set_time_limit(120s)
   expect_to_match_the_model(any_flight(seed))
+}
+
+test "so does a flight whose times aren't whole seconds" (seed: u32) {
+  set_time_limit(120s)
+  var waypoints = any_flight(seed), rng = random.new(seed)
+  for edit point in waypoints { point.time += rng.below(1_000_000) * 1us }
+  expect_to_match_the_model(waypoints)
+}
+
+// A route that lasts over 48 hours keeps no events, and searches when it's asked.
+test "so does a flight of two or three days" (seed: u32) {
+  set_time_limit(300s)
+  var waypoints = any_flight(seed), rng = random.new(seed)
+  (first_late, delay) = (1 + rng.below(waypoints.size - 1), 48h + rng.below(1_000_000) * 1us)
+  for edit point in waypoints[first_late..] { point.time += delay }
+  expect_to_match_the_model(waypoints)
+}
+
+test "so does a flight whose legs are shorter than a second" {
+  waypoints = List.filled_by(2000, at => Waypoint {
+    time: Moment.from_seconds(1_805_522_400) + at * 300ms,  // From 06:00 on 20 March 2027.
+    latitude: 0.0007 * F64(at),
+    longitude: 0.0,
+    altitude: 0.0,
+  })
+
+  expect flightmap.sun_events(Route(waypoints)).size == 1
+  expect_to_match_the_model(waypoints)
 }
 
 test "so does a flight that weaves along the edge of the polar night, over the date line" {
