@@ -1,3 +1,4 @@
+import ./globe { Vector }
 import ./helpers { utc, waypoint }
 import ./route { Waypoint }
 
@@ -87,6 +88,53 @@ test "a sunrise at a waypoint is reported once" {
   events = sun_events(Route([first, last]))
   middle = Waypoint { ..first, time: events[0].time + each(-1s, 0s, 1s) }
   expect sun_events(Route([first, middle, last])) == events
+}
+
+test "a sunrise right at a turn has the window of the leg that ends there" {
+  (first, last) =
+    (waypoint("2027-03-20 04:00", -20.0, 0.0), waypoint("2027-03-20 09:00", 20.0, 0.0))
+  northward = Route([first, last])
+  rise = sun_events(northward)[0].time
+
+  // The aircraft turns back south, which takes the east from its right to its left.
+  (time, side) = each((rise + 1s, Side.right), (rise, Side.right), (rise - 1s, Side.left))
+  place = northward.place_at(time) else panic("the turn is during the flight")
+  turn = Waypoint { ..first, time, latitude: place.latitude }
+  events = sun_events(Route([first, turn, Waypoint { ..last, latitude: -20.0 }]))
+  expect events.map(event => (event.time, event.window?.side)) == [(rise, side)]
+}
+
+// Rounding would spoil the tie in a leg that's made from waypoints. This one starts at the North
+// Pole at an equinox, with its wing exactly square to the sun.
+test "a sun that's exactly ahead or behind is on the right, and one just left of that isn't" {
+  time = utc("2027-03-20 20:25")
+  toward_sun = sun.direction(time)
+  (heading, degrees) = each((1.0, 0.0), (-1.0, 180.0))
+  wing = Vector { x: -toward_sun.y, y: toward_sun.x, z: 0.0 }.times(heading)
+  expect toward_sun.dot(wing) == 0.0
+
+  (swing, side) = each((0.0, Side.right), (-1e-12, Side.right), (1e-12, Side.left))
+  leg = Leg {
+    start: time,
+    end: time + 1h,
+    origin: Vector { x: 0.0, y: 0.0, z: 1.0 },
+    arc: 0.1,
+    left: wing.plus(toward_sun.times(swing)),
+    start_altitude: 0.0,
+    end_altitude: 0.0,
+  }
+
+  window = window_at(leg, time) else panic("a moving aircraft has a window")
+  expect window.side == side and window.degrees_from_nose.is_near(degrees, 1e-6)
+}
+
+test "a flight at either end of the clock has its events" {
+  start = each(
+    Moment.epoch() - Duration.from_ms(1 << 60),
+    Moment.epoch() + Duration.from_ms(1 << 60) - 48h,
+  )
+  first = Waypoint { time: start, latitude: 0.0, longitude: 0.0, altitude: 0.0 }
+  expect sun_events(Route([first, Waypoint { ..first, time: start + 48h }])).size == 4
 }
 
 test "a year on the date line has one sunrise and one sunset a day" {
