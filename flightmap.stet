@@ -36,6 +36,11 @@ pub fn render(day: Picture, night: Picture, now: Moment, planned: Route) -> Flig
     every event in result.upcoming { event.time >= now }
   }
 
+  // None that's still to come is left out.
+  claim if succeeds {
+    identical(result.upcoming, sun_events(planned).filter(event => event.time >= now))
+  }
+
   FlightMap { map: shade(day, night, now), upcoming: events.upcoming(sun_events(planned), now) }
 }
 
@@ -54,6 +59,7 @@ pub fn shade_into(edit frame: [u32], day: Picture, night: Picture, time: Moment)
 // Returns the sunrises and sunsets of the whole flight, in order.
 pub fn sun_events(planned: Route) -> List<SunEvent> {
   claim events.alternates(result)
+  claim events.are_events_of(result, planned)
 
   events.sun_events(planned)
 }

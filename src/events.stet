@@ -55,11 +55,17 @@ internal spec fn fit_flight(events: [SunEvent], legs: [Leg]) -> Bool {
     and is_up_after(departs_in_sun, events) == (clearance_at(last_leg, last_leg.end) > 0.0)
 }
 
+// They're what a new search would find, and all that it claims is true of them.
+pub spec fn are_events_of(events: [SunEvent], route: Route) -> Bool {
+  identical(events, search(route.legs)[..]) and fit_flight(events, route.legs)
+}
+
 // Returns the whole flight's sunrises and sunsets, each within a second after it happens.
 pub fn sun_events(route: Route) -> List<SunEvent> {
   spec departs_in_sun = clearance_at(route.legs[0], route.departure()) > 0.0
   spec arrives_in_sun = clearance_at(route.legs[route.legs.size - 1], route.arrival()) > 0.0
 
+  claim are_events_of(result, route)
   claim alternates(result)
   claim every event in result { route.departure() < event.time <= route.arrival() }
 
@@ -115,6 +121,7 @@ pub fn upcoming(events: [SunEvent], now: Moment) -> List<SunEvent> {
   claim result.size <= events.size and identical(result[..], events[events.size - result.size..])
   claim every event in events[..events.size - result.size] { event.time < now }
   claim every event in result { event.time >= now }
+  claim identical(result, events.filter(event => event.time >= now))
 
   first = events.find_where(event => event.time >= now) else events.size
   copy events[first..]
