@@ -1,4 +1,4 @@
-// Shades one pixel, in single precision and with no branches, so that loops of it are vectorized.
+// Shades one pixel, in single precision and simply enough that loops of it are vectorized.
 
 import ./twilight { Stop, stops }
 
@@ -15,7 +15,6 @@ pub type Band = u32 where it < 8
 
 const night_ramp = ramp_of(stop => stop.night)
 const day_ramps = color_ramps(stop => stop.day)
-const glow_ramps = color_ramps(stop => stop.glow)
 
 // The glow of each color, times that color's unit in a pixel.
 const placed_glow_ramps =
@@ -69,23 +68,15 @@ pub spec fn is_exact(pixel: u32, day: u32, night: u32, sine: F32) -> Bool {
 pub inline fn shade_pixel(day: u32, night: u32, sine: F32) -> u32 {
   claim is_exact(result, day, night, sine)
 
-  mixed = twilight_pixel(day, night, sine)
-  if sine >= full_day { day } else if sine <= full_night { night } else { mixed }
+  if sine >= full_day { return day }
+  if sine <= full_night { return night }
+  twilight_pixel(day, night, sine)
 }
 
 inline fn twilight_pixel(day: u32, night: u32, sine: F32) -> u32 {
   band = band_of(sine)
-  night_share = night_ramp.at(band, sine)
-  alpha = channel(day, 0) + (channel(night, 0) - channel(day, 0)) * night_share
-
-  var pixel = level(alpha)
-  for color in 0..3 {
-    lit = channel(day, color + 1) * day_ramps[color].at(band, sine)
-    dark = channel(night, color + 1) * night_share
-    pixel = (pixel <<% 8) | level(lit + dark + glow_ramps[color].at(band, sine))
-  }
-
-  pixel
+  colors = colors_in_band(day, night, sine, band)
+  (alpha_in_band(day, night, sine, band) <<% 24) | colors
 }
 
 // The same as `band_of(sine) == band`, for a sine that's in twilight, and false for any other.
@@ -96,27 +87,40 @@ pub inline fn is_in_band(sine: F32, band: Band) -> Bool {
   is_above & (not (sine >= edges[band + 1]))
 }
 
-// Returns the alpha of `twilight_pixel`.
 pub inline fn alpha_in_band(day: u32, night: u32, sine: F32, band: Band) -> u32 {
   level(channel(day, 0) + (channel(night, 0) - channel(day, 0)) * night_ramp.at(band, sine))
 }
 
-// Returns the red, green and blue of `twilight_pixel`.
-pub inline fn colors_in_band(day: u32, night: u32, sine: F32, band: Band) -> u32 {
-  placed_color(day, night, sine, band, 0)
-    | placed_color(day, night, sine, band, 1)
-    | placed_color(day, night, sine, band, 2)
+// Returns a twilight pixel's red, green and blue. A caller that knows that the night picture has no
+// part in the band can save some work with `skips_night`.
+pub inline fn colors_in_band(
+  day: u32,
+  night: u32,
+  sine: F32,
+  band: Band,
+  skips_night: Bool = false,
+) -> u32 {
+  placed_color(day, night, sine, band, 0, skips_night)
+    | placed_color(day, night, sine, band, 1, skips_night)
+    | placed_color(day, night, sine, band, 2, skips_night)
 }
 
 // Mixes a color where it lies in the pixel, which saves three shifts. That multiplies every term by
 // a power of two, so it doesn't change how any of them is rounded.
-inline fn placed_color(day: u32, night: u32, sine: F32, band: Band, color: Int) -> u32 {
+inline fn placed_color(
+  day: u32,
+  night: u32,
+  sine: F32,
+  band: Band,
+  color: Int,
+  skips_night: Bool,
+) -> u32 {
   require 0 <= color < 3
 
   unit = u32(1) << (16 - 8 * color)
   mask = 255 * unit
   lit = F32(day & mask) * day_ramps[color].at(band, sine)
-  mixed = if has_night[band] { lit + F32(night & mask) * night_ramp.at(band, sine) } else { lit }
+  mixed = if skips_night { lit } else { lit + F32(night & mask) * night_ramp.at(band, sine) }
   value = mixed + placed_glow_ramps[color].at(band, sine)
   u32((value + 0.5 * F32(unit)).to_int_clamped(0, mask)) & mask
 }

@@ -173,14 +173,15 @@ inline fn blend_block(
 ) -> [u32; lanes] {
   require at + lanes <= day.size, night.size == day.size
 
+  skips_night = not blend.has_night[band]
   var block = [u32(0); lanes], fading: u32 = 0
   for k in 0..lanes {
-    colors = blend.colors_in_band(day[at + k], night[at + k], sines[k], band)
+    colors = blend.colors_in_band(day[at + k], night[at + k], sines[k], band, skips_night)
     block[k] = (day[at + k] & 0xff00_0000) | colors
   }
 
   // Alpha is the day picture's unless the night picture has another, and a part in the mix.
-  if not blend.has_night[band] { return block }
+  if skips_night { return block }
   for k in 0..lanes {
     fading |= if (day[at + k] ^ night[at + k]) > 0xff_ffff { u32(1) << k } else { 0 }
   }
