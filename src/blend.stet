@@ -1,5 +1,7 @@
 // Shades one pixel, in single precision and simply enough that loops of it are vectorized.
 
+part proofs/shortcuts
+
 import ./twilight { Stop, stops }
 
 // The sine of the sun's height at each stop.
@@ -63,6 +65,13 @@ inline fn Ramp.at(self, band: Band, sine: F32) -> F32 { @starts[band] + @slopes[
 // In full daylight a pixel is the day picture's, and in full night it's the night picture's.
 pub spec fn is_exact(pixel: u32, day: u32, night: u32, sine: F32) -> Bool {
   (if sine >= full_day { pixel == day }) and (if sine <= full_night { pixel == night })
+}
+
+// Whether a pixel is just what `shade_pixel` gives, whichever shortcut drew it.
+pub spec fn is_shaded(pixel: u32, day: u32, night: u32, sine: F32) -> Bool {
+  opaque
+
+  sine.is_nan() or pixel == shade_pixel(day, night, sine)
 }
 
 pub inline fn shade_pixel(day: u32, night: u32, sine: F32) -> u32 {

@@ -1,6 +1,6 @@
 // Shades one row of the map.
 
-import ./blend { full_day, full_night, is_exact, shade_pixel }
+import ./blend { full_day, full_night, is_shaded, shade_pixel }
 import ./runs
 
 // How many pixels are shaded side by side.
@@ -17,7 +17,7 @@ pub inline fn RowLight.sine(self, cosine: F32) -> F32 { @offset + @swing * cosin
 pub simd fn shade_row(edit out: [u32], day: [u32], night: [u32], cosines: [F32], light: RowLight) {
   require day.size == out.size, night.size == out.size, cosines.size == out.size
 
-  claim every x in 0..out.size { is_exact(out[x], day[x], night[x], light.sine(cosines[x])) }
+  claim every x in 0..out.size { is_shaded(out[x], day[x], night[x], light.sine(cosines[x])) }
 
   if out.size < lanes {
     for x in 0..out.size {
@@ -48,7 +48,7 @@ inline fn shade_block(
   require at + lanes <= day.size, night.size == day.size, cosines.size == day.size
 
   claim every x in at..at + lanes {
-    is_exact(result[x - at], day[x], night[x], light.sine(cosines[x]))
+    is_shaded(result[x - at], day[x], night[x], light.sine(cosines[x]))
   }
 
   var sines = [F32(0); lanes], not_day: u32 = 0, not_night: u32 = 0

@@ -8,7 +8,7 @@
 // will switch at nearly the same places, so each block prefetches the pixels that are below its
 // own.
 
-import ./blend { Band, edges, full_day, full_night, is_exact }
+import ./blend { Band, edges, full_day, full_night, is_shaded }
 import ./rows { RowLight, lanes }
 
 // How many pixels ahead the frame is prefetched.
@@ -29,12 +29,12 @@ pub simd fn shade_runs(
 
   claim terminates
   claim result <= out.size
-  claim every x in 0..result { is_exact(out[x], day[x], night[x], light.sine(cosines[x])) }
+  claim every x in 0..result { is_shaded(out[x], day[x], night[x], light.sine(cosines[x])) }
 
   var at: Size = 0, fetched: Size = 0
   while at + lanes <= out.size {
     // Whatever has spilled is at `at` or beyond.
-    invariant every x in 0..at { is_exact(out[x], day[x], night[x], light.sine(cosines[x])) }
+    invariant every x in 0..at { is_shaded(out[x], day[x], night[x], light.sine(cosines[x])) }
     decreases out.size - at
 
     sine = light.sine(cosines[at])
@@ -121,11 +121,11 @@ inline fn blend_run(
   claim start <= result <= out.size
   claim if blend.is_in_band(light.sine(cosines[start]), band) { result > start }
   claim every x in 0..start { out[x] == (old out)[x] }
-  claim every x in start..result { blend.is_in_band(light.sine(cosines[x]), band) }
+  claim every x in start..result { is_shaded(out[x], day[x], night[x], light.sine(cosines[x])) }
 
   var at = start
   while at + lanes <= out.size {
-    invariant every x in start..at { blend.is_in_band(light.sine(cosines[x]), band) }
+    invariant every x in start..at { is_shaded(out[x], day[x], night[x], light.sine(cosines[x])) }
 
     out.prefetch(at + write_ahead)
     day.prefetch(at + out.size)
@@ -139,7 +139,22 @@ inline fn blend_run(
     }
 
     block = blend_block(day, night, sines, at, band)
+    prove every x in at..at + lanes {
+      if blend.is_in_band(light.sine(cosines[x]), band) {
+        is_shaded(block[x - at], day[x], night[x], light.sine(cosines[x]))
+      }
+    } by {
+      prove identical(sines[x - at], light.sine(cosines[x]))
+      blend.run_pixel_is_shaded(block[x - at], day[x], night[x], sines[x - at], band)
+    }
+
     for k in 0..lanes { out[at + k] = block[k] }
+    prove every x in at..at + lanes { out[x] == block[x - at] }
+    prove every x in start..at { is_shaded(out[x], day[x], night[x], light.sine(cosines[x])) }
+    prove every x in at..at + min(outside.trailing_zeros(), lanes) {
+      blend.is_in_band(light.sine(cosines[x]), band)
+    }
+
     if outside != 0 { return at + outside.trailing_zeros() }
     at += lanes
   }
@@ -172,6 +187,10 @@ inline fn blend_block(
   band: Band,
 ) -> [u32; lanes] {
   require at + lanes <= day.size, night.size == day.size
+
+  claim every k in 0..lanes {
+    blend.is_run_pixel(result[k], day[at + k], night[at + k], sines[k], band)
+  }
 
   skips_night = not blend.has_night[band]
   var block = [u32(0); lanes], fading: u32 = 0

@@ -3,7 +3,7 @@
 // The sine of the sun's height at a pixel is `offset + swing * cosine`, where the first two depend
 // only on the row, and the last only on the column. So a pixel needs no trigonometry.
 
-import ./blend { is_exact }
+import ./blend { is_shaded }
 import ./globe { Place }
 import ./picture { Picture, PictureError }
 import ./rows { RowLight, lanes, shade_row }
@@ -34,7 +34,7 @@ pub fn shade_into(edit frame: [u32], day: Picture, night: Picture, time: Moment)
   claim if fails { frame == old frame }
   claim if succeeds {
     every at in 0..frame.size {
-      is_exact_at(frame[at], day, night, at, sun.direction(time).place())
+      is_shaded_at(frame[at], day, night, at, sun.direction(time).place())
     }
   }
 
@@ -49,6 +49,10 @@ pub fn shade_into(edit frame: [u32], day: Picture, night: Picture, time: Moment)
   cosines = column_cosines(day, overhead)
   strip_rows = lanes * least_strip_size.ceil_div(lanes * width)
   frame.parallel_chunks(strip_rows * width, (start, edit strip) => {
+    invariant every at in 0..min(start, frame.size) {
+      is_shaded_at(frame[at], day, night, at, overhead)
+    }
+
     shade_strip(edit strip, start, day, night, cosines, overhead)
   })
 }
@@ -65,7 +69,7 @@ fn shade_strip(
   require day.width > 0, start % day.width == 0
   proved require are_cosines(cosines, day, overhead)
 
-  claim every x in 0..strip.size { is_exact_at(strip[x], day, night, start + x, overhead) }
+  claim every x in 0..strip.size { is_shaded_at(strip[x], day, night, start + x, overhead) }
 
   width = day.width
   var done: Size = 0, row = start / width, top = row, lights = row_lights(day, top, overhead)
@@ -85,7 +89,7 @@ fn shade_strip(
       light,
     )
 
-    proof row_is_exact(strip[done..done + width], day, night, cosines, row, overhead)
+    proof row_is_shaded(strip[done..done + width], day, night, cosines, row, overhead)
     (done, row) = (done + width, row + 1)
   }
 }
@@ -150,18 +154,18 @@ spec fn are_lights(lights: RowLights, map: Picture, top: Size, overhead: Place) 
   every k in 0..lanes { identical(lights.at(k), row_light(map, top + k, overhead)) }
 }
 
-// Whether the map's pixel at an index is exact, if it's in full daylight or full night.
-spec fn is_exact_at(pixel: u32, day: Picture, night: Picture, at: Int, overhead: Place) -> Bool {
+// Whether the map's pixel at an index is just what shading it by itself would give.
+spec fn is_shaded_at(pixel: u32, day: Picture, night: Picture, at: Int, overhead: Place) -> Bool {
   opaque
 
   if day.width == 0 or not (0 <= at < min(day.pixels.size, night.pixels.size)) { return false }
   light = row_light(day, at / day.width, overhead)
   sine = light.sine(column_cosine(day, at % day.width, overhead))
-  is_exact(pixel, day.pixels[at], night.pixels[at], sine)
+  is_shaded(pixel, day.pixels[at], night.pixels[at], sine)
 }
 
 // Restates what `shade_row` claims, in terms of the whole map.
-proof fn row_is_exact(
+proof fn row_is_shaded(
   pixels: [u32],
   day: Picture,
   night: Picture,
@@ -173,7 +177,7 @@ proof fn row_is_exact(
   require row * day.width + day.width <= min(day.pixels.size, night.pixels.size)
   require every x in 0..day.width {
     at = row * day.width + x
-    is_exact(
+    is_shaded(
       pixels[x],
       day.pixels[at],
       night.pixels[at],
@@ -182,7 +186,7 @@ proof fn row_is_exact(
   }
 
   claim every x in 0..day.width {
-    is_exact_at(pixels[x], day, night, row * day.width + x, overhead)
+    is_shaded_at(pixels[x], day, night, row * day.width + x, overhead)
   } by {
     prove (row * day.width + x) / day.width == row and (row * day.width + x) % day.width == x
   }
