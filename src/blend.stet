@@ -1,6 +1,6 @@
 // Shades one pixel, in single precision and simply enough that loops of it are vectorized.
 
-part proofs/shortcuts
+part proofs/lines, proofs/shortcuts, proofs/weights
 
 import ./twilight { Stop, stops }
 
