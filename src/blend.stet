@@ -1,7 +1,8 @@
 // Shades one pixel, in single precision and simply enough that loops of it are vectorized.
 
-part proofs/lines, proofs/shortcuts, proofs/weights
+part proofs/lines, proofs/one_level, proofs/shortcuts, proofs/weights
 
+import ./plain
 import ./twilight { Stop, stops }
 
 // The sine of the sun's height at each stop.

@@ -33,6 +33,12 @@ fn sine_of_height(place: Place, overhead: Place) -> F64 {
 
 // Returns the pixel for a place where the sun's height has the given sine.
 pub fn blend(day: u32, night: u32, sine: F64) -> u32 {
+  spec above = stops.find_where(stop => stop.sine() > sine) else stops.size
+
+  claim if above == 0 { result == night }
+  claim if above == stops.size { result == day }
+  claim if 0 < above < stops.size { result == first_levels(above, day, night, sine, 4) }
+
   next = stops.find_where(stop => stop.sine() > sine) else return day
   if next == 0 { return night }
 
@@ -43,12 +49,39 @@ pub fn blend(day: u32, night: u32, sine: F64) -> u32 {
 
   var pixel = level(between(F64(day_bytes[0]), F64(night_bytes[0]), night_share))
   for color in 0..3 {
+    invariant pixel == first_levels(next, day, night, sine, color + 1)
+
     lit = F64(day_bytes[color + 1]) * between(low.day[color], high.day[color], part)
     dark = F64(night_bytes[color + 1]) * night_share
     pixel = pixel * 256 + level(lit + dark + between(low.glow[color], high.glow[color], part))
   }
 
   pixel
+}
+
+// What `blend` gives for alpha, red, green or blue, in the band below a stop.
+pub spec fn level_below(stop: Int, day: u32, night: u32, sine: F64, channel: Int) -> u32 {
+  require 0 < stop < stops.size, 0 <= channel < 4
+
+  claim result < 256
+
+  (low, high) = (stops[stop - 1], stops[stop])
+  part = (sine - low.sine()) / (high.sine() - low.sine())
+  night_share = between(low.night, high.night, part)
+  (lit, dark, color) = (F64(day.be_bytes()[channel]), F64(night.be_bytes()[channel]), channel - 1)
+  if channel == 0 { return level(between(lit, dark, night_share)) }
+
+  glow = between(low.glow[color], high.glow[color], part)
+  level(lit * between(low.day[color], high.day[color], part) + dark * night_share + glow)
+}
+
+// The first few of those levels, as the bytes of a number.
+pub spec fn first_levels(stop: Int, day: u32, night: u32, sine: F64, count: Int) -> Int {
+  require 0 < stop < stops.size, 0 <= count <= 4
+
+  if count == 0 { return 0 }
+  first_levels(stop, day, night, sine, count - 1) * 256
+    + level_below(stop, day, night, sine, count - 1)
 }
 
 fn between(low: F64, high: F64, part: F64) -> F64 { low + (high - low) * part }
