@@ -9,6 +9,13 @@ import ./twilight { stops }
 pub fn shade(day: Picture, night: Picture, time: Moment) -> List<u32> {
   require day.width == night.width, day.height == night.height
 
+  claim result.size == day.pixels.size
+  claim every at in 0..result.size {
+    place = place_of(at, day.width, day.height)
+    result[at]
+      == blend(day.pixels[at], night.pixels[at], sine_of_height(place, sun.direction(time).place()))
+  }
+
   overhead = sun.direction(time).place()
   List.filled_by(day.pixels.size, at => {
     sine = sine_of_height(place_of(at, day.width, day.height), overhead)
@@ -16,19 +23,31 @@ pub fn shade(day: Picture, night: Picture, time: Moment) -> List<u32> {
   })
 }
 
-// Returns the place at the center of a pixel.
+// Returns the place at the center of a pixel. It has to round just as the fast code does, since the
+// prover can't tell that two angles which are close have sines that are close.
 pub fn place_of(at: Size, width: Size, height: Size) -> Place {
   Place {
-    latitude: 90.0 - (F64(at / width) + 0.5) / F64(height) * 180.0,
-    longitude: -180.0 + (F64(at % width) + 0.5) / F64(width) * 360.0,
+    latitude: 90.0 - 180.0 * (F64(at / width) + 0.5) / F64(height),
+    longitude: 360.0 * (F64(at % width) + 0.5) / F64(width) - 180.0,
   }
 }
 
-fn sine_of_height(place: Place, overhead: Place) -> F64 {
+pub fn sine_of_height(place: Place, overhead: Place) -> F64 {
   latitude = place.latitude.to_radians()
   declination = overhead.latitude.to_radians()
   hour_angle = (place.longitude - overhead.longitude).to_radians()
   latitude.sin() * declination.sin() + latitude.cos() * declination.cos() * hour_angle.cos()
+}
+
+// Whether the sines and cosines in `sine_of_height` are from -1 to 1. They always are, but the
+// prover can't follow `sin` and `cos`, so the claims about a map have this as their condition.
+pub fn has_sines_in_range(place: Place, overhead: Place) -> Bool {
+  latitude = place.latitude.to_radians()
+  declination = overhead.latitude.to_radians()
+  hour_angle = (place.longitude - overhead.longitude).to_radians()
+  (latitude.sin().abs() <= 1.0 and latitude.cos().abs() <= 1.0)
+    and (declination.sin().abs() <= 1.0 and declination.cos().abs() <= 1.0)
+    and hour_angle.cos().abs() <= 1.0
 }
 
 // Returns the pixel for a place where the sun's height has the given sine.

@@ -35,6 +35,17 @@ test "at noon in Greenwich in June, the Arctic and Africa are lit and the Pacifi
   expect map[9 * 36 + 20] == 0xffff_ffff and map[9 * 36] == 0xff00_0000
 }
 
+test "the condition of the claims about a map holds at every pixel" (
+  width: u16,
+  height: u16,
+  pick: u32,
+  time: Moment,
+) {
+  (columns, rows) = (Int(width) + 1, Int(height) + 1)
+  place = place_of(each(0, pick % (columns * rows), columns * rows - 1), columns, rows)
+  expect has_sines_in_range(place, sun.direction(time).place())
+}
+
 test levels_apart {
   0x0102_0304, 0x0102_0304 => 0
   0x0102_0304, 0x0902_0305 => 8

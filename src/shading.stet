@@ -1,11 +1,14 @@
-// Shades the map with SIMD. plain.stet is the version to read first, and the tests compare the two.
+// Shades the map with SIMD. plain.stet is the version to read first, and the claims compare them.
 //
 // The sine of the sun's height at a pixel is `offset + swing * cosine`, where the first two depend
 // only on the row, and the last only on the column. So a pixel needs no trigonometry.
 
+part proofs/maps
+
 import ./blend { is_shaded }
 import ./globe { Place }
 import ./picture { Picture, PictureError }
+import ./plain
 import ./rows { RowLight, lanes, shade_row }
 import ./sun
 
@@ -19,24 +22,71 @@ inline fn RowLights.at(self, k: Size) -> RowLight {
   RowLight { offset: @offsets[k], swing: @swings[k] }
 }
 
+pub spec fn have_one_size(a: Picture, b: Picture) -> Bool {
+  a.width == b.width and a.height == b.height
+}
+
+// Each pixel is exact in full daylight and full night, and within one level of the plain version.
+// It's also just what shading it by itself would give, however the work was divided.
+pub spec fn is_map(pixels: [u32], day: Picture, night: Picture, time: Moment) -> Bool {
+  overhead = sun.direction(time).place()
+  pixels.size == day.pixels.size
+    and (every at in 0..pixels.size { is_shaded_at(pixels[at], day, night, at, overhead) })
+    and (every at in 0..pixels.size { keeps_the_rules_at(pixels[at], day, night, at, overhead) })
+}
+
+// The plain version says where the pixel is, and how high the sun is there.
+spec fn keeps_the_rules_at(
+  pixel: u32,
+  day: Picture,
+  night: Picture,
+  at: Int,
+  overhead: Place,
+) -> Bool {
+  opaque
+
+  if not (0 <= at < min(day.pixels.size, night.pixels.size)) { return false }
+  if plain.place_of(at, day.width, day.height) returns place
+      and plain.has_sines_in_range(place, overhead) {
+    blend.keeps_the_rules(
+      pixel,
+      day.pixels[at],
+      night.pixels[at],
+      plain.sine_of_height(place, overhead),
+    )
+  }
+}
+
 // Returns the map as it looks at the given time.
 pub fn shade(day: Picture, night: Picture, time: Moment) -> Picture fails PictureError {
+  claim if have_one_size(day, night) { succeeds } else { fails :different_sizes }
+  claim if succeeds {
+    have_one_size(result, day) and is_map(result.pixels, day, night, time)
+  }
+
   var pixels = List.filled(day.pixels.size, u32(0))
   shade_into(edit pixels, day, night, time)
   Picture { width: day.width, height: day.height, pixels }
 }
 
+// The spec's rule, about the two versions' whole maps.
+pub proof fn map_is_near_the_plain_one(day: Picture, night: Picture, time: Moment, at: Size) {
+  require have_one_size(day, night), at < day.pixels.size
+
+  claim if shade(day, night, time) returns map and plain.shade(day, night, time) returns wanted {
+    place = plain.place_of(at, day.width, day.height)
+    if plain.has_sines_in_range(place, sun.direction(time).place()) {
+      blend.is_within_one_level(map.pixels[at], wanted[at])
+    }
+  }
+}
+
 // Draws the map over every pixel of `frame`, which has to have as many as each picture.
 pub fn shade_into(edit frame: [u32], day: Picture, night: Picture, time: Moment)
     fails PictureError {
-  claim succeeds
-    == (day.width == night.width and day.height == night.height and frame.size == day.pixels.size)
-  claim if fails { frame == old frame }
-  claim if succeeds {
-    every at in 0..frame.size {
-      is_shaded_at(frame[at], day, night, at, sun.direction(time).place())
-    }
-  }
+  claim succeeds == (have_one_size(day, night) and frame.size == day.pixels.size)
+  claim if not have_one_size(day, night) { fails :different_sizes }
+  claim if succeeds { is_map(frame, day, night, time) } else { frame == old frame }
 
   (width, height) = (day.width, day.height)
   if night.width != width or night.height != height { fail :different_sizes }
@@ -55,6 +105,11 @@ pub fn shade_into(edit frame: [u32], day: Picture, night: Picture, time: Moment)
 
     shade_strip(edit strip, start, day, night, cosines, overhead)
   })
+
+  prove every at in 0..frame.size { is_shaded_at(frame[at], day, night, at, overhead) }
+  prove every at in 0..frame.size { keeps_the_rules_at(frame[at], day, night, at, overhead) } by {
+    shaded_pixel_keeps_the_rules(frame[at], day, night, at, overhead)
+  }
 }
 
 // Draws a strip of whole rows, which begins at the map's pixel `start`.
@@ -162,32 +217,4 @@ spec fn is_shaded_at(pixel: u32, day: Picture, night: Picture, at: Int, overhead
   light = row_light(day, at / day.width, overhead)
   sine = light.sine(column_cosine(day, at % day.width, overhead))
   is_shaded(pixel, day.pixels[at], night.pixels[at], sine)
-}
-
-// Restates what `shade_row` claims, in terms of the whole map.
-proof fn row_is_shaded(
-  pixels: [u32],
-  day: Picture,
-  night: Picture,
-  cosines: [F32],
-  row: Size,
-  overhead: Place,
-) {
-  require pixels.size == day.width, are_cosines(cosines, day, overhead)
-  require row * day.width + day.width <= min(day.pixels.size, night.pixels.size)
-  require every x in 0..day.width {
-    at = row * day.width + x
-    is_shaded(
-      pixels[x],
-      day.pixels[at],
-      night.pixels[at],
-      row_light(day, row, overhead).sine(cosines[x]),
-    )
-  }
-
-  claim every x in 0..day.width {
-    is_shaded_at(pixels[x], day, night, row * day.width + x, overhead)
-  } by {
-    prove (row * day.width + x) / day.width == row and (row * day.width + x) % day.width == x
-  }
 }
