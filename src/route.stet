@@ -65,7 +65,50 @@ internal spec fn are_joined(legs: [Leg]) -> Bool {
   every i in 1..legs.size { legs[i].start == legs[i - 1].end }
 }
 
+// The leg is the flight from one waypoint to the other.
+internal spec fn Leg.joins(self, from: Waypoint, to: Waypoint) -> Bool {
+  axis = from.up().cross(to.up())
+  (@start == from.time and @end == to.time)
+    and identical((@start_altitude, @end_altitude), (from.altitude, to.altitude))
+    and identical((@origin, @arc), (from.up(), from.up().angle_to(to.up())))
+    and (@left is not none) == (axis.length() > 1e-9)
+    and (if @left is some(left) { identical(left, axis.times(1.0 / axis.length())) })
+}
+
+spec fn is_position(point: Waypoint) -> Bool {
+  -90.0 <= point.latitude <= 90.0 and point.longitude.is_finite() and point.altitude.is_finite()
+}
+
+spec fn are_opposite(a: Waypoint, b: Waypoint) -> Bool {
+  not (a.up().cross(b.up()).length() > 1e-9) and a.up().dot(b.up()) < 0.0
+}
+
 pub fn Route.new(waypoints: [Waypoint]) -> Route fails RouteError {
+  // A route is refused only for a fault that it has, at the waypoint that's named.
+  claim if fails problem {
+    match problem {
+      :too_few_waypoints => waypoints.size < 2
+      :bad_position(at) => 0 <= at < waypoints.size and not is_position(waypoints[at])
+      :time_not_later(at) =>
+        0 < at < waypoints.size and waypoints[at].time <= waypoints[at - 1].time
+      :opposite_side_of_earth(at) =>
+        0 < at < waypoints.size and are_opposite(waypoints[at - 1], waypoints[at])
+    }
+  }
+
+  claim if succeeds {
+    every point in waypoints { is_position(point) }
+  }
+
+  claim if succeeds {
+    every at in 1..waypoints.size { not are_opposite(waypoints[at - 1], waypoints[at]) }
+  }
+
+  claim if succeeds {
+    result.legs.size == waypoints.size - 1
+      and every at, leg in result.legs { leg.joins(waypoints[at], waypoints[at + 1]) }
+  }
+
   claim if succeeds {
     result.departure() == waypoints[0].time
       and result.arrival() == waypoints[waypoints.size - 1].time
@@ -75,7 +118,13 @@ pub fn Route.new(waypoints: [Waypoint]) -> Route fails RouteError {
   if waypoints.find_where(point => not point.is_valid()) is some(at) { fail :bad_position(at) }
 
   var legs = List<Leg>()
-  for at in 1..waypoints.size { legs.push(leg_between(waypoints[at - 1], waypoints[at], at)) }
+  for at in 1..waypoints.size {
+    invariant legs.size == at - 1
+    invariant every i, leg in legs { leg.joins(waypoints[i], waypoints[i + 1]) }
+    invariant every i in 1..at { not are_opposite(waypoints[i - 1], waypoints[i]) }
+
+    legs.push(leg_between(waypoints[at - 1], waypoints[at], at))
+  }
 
   is_short = legs[legs.size - 1].end - legs[0].start <= longest_searched_early
   known_events = if is_short { events.search(legs) } else { none }
@@ -97,7 +146,7 @@ fn Waypoint.is_valid(self) -> Bool {
   Latitude.of(@latitude) is not none and @longitude.is_finite() and @altitude.is_finite()
 }
 
-fn Waypoint.up(self) -> Vector { globe.up_at(@latitude, @longitude.floor_mod(360.0)) }
+internal fn Waypoint.up(self) -> Vector { globe.up_at(@latitude, @longitude.floor_mod(360.0)) }
 
 fn leg_between(from: Waypoint, to: Waypoint, to_index: Int) -> Leg fails RouteError {
   if to.time <= from.time { fail :time_not_later(to_index) }
