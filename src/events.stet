@@ -3,8 +3,10 @@
 // Nothing here knows of calendar days or longitudes. It follows the flight in UTC, and reports each
 // time that the sun changes from down to up or back, so the date line can't add or lose one.
 
-import ./globe { Place }
-import ./route { Leg, Route, are_joined }
+part proofs/sides
+
+import ./globe { Place, Vector }
+import ./route { Leg, Route, Waypoint, are_joined }
 import ./sun
 
 pub type SunEventKind = sunrise | sunset
@@ -43,6 +45,18 @@ spec fn is_up_after(was_up: Bool, events: [SunEvent]) -> Bool {
   if events.last() is some(event) { event.kind == :sunrise } else { was_up }
 }
 
+// The event has the kind, the place and the window of its own time, on the leg that's being flown.
+// At a waypoint, that's the leg that ends there.
+spec fn is_seen(event: SunEvent, leg: Leg) -> Bool {
+  opaque
+
+  if leg.start < event.time <= leg.end {
+    (event.kind == :sunrise) == (clearance_at(leg, event.time) > 0.0)
+      and (if leg.up_at(event.time).place() returns place { identical(event.place, place) })
+      and identical(event.window, window_at(leg, event.time))
+  }
+}
+
 // What `sun_events` claims, in a form that a route can claim of the events that it keeps.
 internal spec fn fit_flight(events: [SunEvent], legs: [Leg]) -> Bool {
   require legs.size > 0
@@ -53,6 +67,9 @@ internal spec fn fit_flight(events: [SunEvent], legs: [Leg]) -> Bool {
     and (every event in events { first_leg.start < event.time <= last_leg.end })
     and (if events.first() is some(first) { (first.kind == :sunset) == departs_in_sun })
     and is_up_after(departs_in_sun, events) == (clearance_at(last_leg, last_leg.end) > 0.0)
+    and (every event in events {
+      every leg in legs { is_seen(event, leg) }
+    })
 }
 
 // They're what a new search would find, and all that it claims is true of them.
@@ -85,6 +102,7 @@ internal fn search(legs: [Leg]) -> List<SunEvent> {
 
   claim fit_flight(result, legs)
 
+  proof legs_are_in_order(legs)
   var events = List<SunEvent>(), time = legs[0].start
 
   // This carries over from leg to leg, so a sunrise right at a waypoint is reported only once.
@@ -94,11 +112,19 @@ internal fn search(legs: [Leg]) -> List<SunEvent> {
     invariant legs[0].start <= time
     invariant every event in events { legs[0].start < event.time <= time }
     invariant if events.first() is some(first) { (first.kind == :sunset) == departs_in_sun }
+    invariant every event in events {
+      every other in legs { is_seen(event, other) }
+    }
 
     while time < leg.end {
       invariant if time == leg.end { identical(clearance, clearance_at(leg, time)) }
       invariant alternates(events)
       invariant is_up_after(departs_in_sun, events) == (clearance > 0.0)
+      invariant every event in events {
+        every other in legs { is_seen(event, other) }
+      }
+
+      invariant leg.start <= time <= leg.end
 
       was_up = clearance > 0.0
       time = min(time + safe_step(leg, time, clearance), leg.end)
@@ -106,6 +132,9 @@ internal fn search(legs: [Leg]) -> List<SunEvent> {
       is_up = clearance > 0.0
       if is_up != was_up {
         events.push(event_at(leg, time, if is_up { :sunrise } else { :sunset }))
+        prove every i in 0..legs.size { is_seen(events[events.size - 1], legs[i]) } by {
+          cases i == at
+        }
       }
     }
   }
@@ -165,6 +194,13 @@ fn event_at(leg: Leg, time: Moment, kind: SunEventKind) -> SunEvent {
 }
 
 fn window_at(leg: Leg, time: Moment) -> Window? {
+  claim (result is none) == (leg.left is none)
+
+  // A sun that's exactly ahead or behind is on the right.
+  claim if result is some(window) and leg.left is some(wing) {
+    (window.side == :left) == (sun.direction(time).dot(wing) > 0.0)
+  }
+
   left = try leg.left
   toward_sun = sun.direction(time)
   leftward = toward_sun.dot(left)
@@ -172,5 +208,55 @@ fn window_at(leg: Leg, time: Moment) -> Window? {
   Window {
     side: if leftward > 0.0 { :left } else { :right },
     degrees_from_nose: leftward.abs().atan2(forward).to_degrees(),
+  }
+}
+
+// Whether a direction is to the left of someone who goes from one place to another, by the sign of
+// a determinant. It shares no arithmetic with the code.
+spec fn leftness(from: Vector, to: Vector, toward: Vector) -> F64 {
+  from.x * (to.y * toward.z - to.z * toward.y)
+    - from.y * (to.x * toward.z - to.z * toward.x)
+    + from.z * (to.x * toward.y - to.y * toward.x)
+}
+
+// Going east along the equator, the North Pole is on the left.
+claim leftness(globe.up_at(0.0, 0.0), globe.up_at(0.0, 10.0), globe.up_at(90.0, 0.0)) > 0.0
+
+// A passenger who looks out of the side that they're told finds the sun there. The margin is for
+// rounding, when the sun is all but straight ahead or behind.
+pub proof fn sun_is_on_the_reported_side(waypoints: [Waypoint], at: Size) {
+  require at + 1 < waypoints.size
+
+  spec from = waypoints[at]
+  spec to = waypoints[at + 1]
+
+  claim if Route.new(waypoints) returns flight and sun_events(flight) returns events {
+    every event in events {
+      if from.time < event.time <= to.time and event.window is some(window) {
+        is_on_side(window.side, from.up(), to.up(), sun.direction(event.time))
+      }
+    }
+  }
+
+  if Route.new(waypoints) returns flight and sun_events(flight) returns events {
+    prove every event in events {
+      if from.time < event.time <= to.time and event.window is some(window) {
+        is_on_side(window.side, from.up(), to.up(), sun.direction(event.time))
+      }
+    } by {
+      seen_on_its_side(event, flight.legs[at], from, to)
+    }
+  }
+}
+
+spec fn is_on_side(side: Side, from: Vector, to: Vector, toward: Vector) -> Bool {
+  opaque
+
+  if from.is_in_range() and to.is_in_range() and toward.is_in_range() {
+    if side == :left {
+      leftness(from, to, toward) >= -1e-12
+    } else {
+      leftness(from, to, toward) <= 1e-12
+    }
   }
 }

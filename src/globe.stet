@@ -25,6 +25,12 @@ pub fn Vector.place(self) -> Place {
   Place { latitude: @z.atan2(@x.hypot(@y)).to_degrees(), longitude: @y.atan2(@x).to_degrees() }
 }
 
+// This is true of any unit vector, with room for rounding. The prover can't follow `sin` and `cos`,
+// so the claim about windows has it as a condition.
+pub fn Vector.is_in_range(self) -> Bool {
+  @x.abs() <= 1.01 and @y.abs() <= 1.01 and @z.abs() <= 1.01
+}
+
 pub fn Vector.dot(self, other: Vector) -> F64 { @x * other.x + @y * other.y + @z * other.z }
 
 pub fn Vector.cross(self, other: Vector) -> Vector {

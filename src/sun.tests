@@ -34,5 +34,6 @@ test "the sun is 62° high over London at midsummer noon, and 15° down at midni
 
 test "the sun stays near the tropics at any time at all" (time: Moment) {
   expect direction(time).length().is_near(1.0, 1e-12)
+  expect direction(time).is_in_range()
   expect direction(time).place().latitude.abs() < 26.5
 }

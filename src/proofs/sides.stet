@@ -1,0 +1,50 @@
+// Proves that each event belongs to one leg, and that rounding can't put its sun on the wrong side.
+
+part of events
+
+proof fn legs_are_in_order(legs: [Leg]) {
+  require are_joined(legs)
+
+  claim every later in 0..legs.size {
+    every at in 0..later { legs[at].end <= legs[later].start }
+  }
+
+  if legs.size > 0 { legs_are_in_order(legs[..legs.size - 1]) }
+}
+
+proof fn seen_on_its_side(event: SunEvent, leg: Leg, from: Waypoint, to: Waypoint) {
+  require leg.joins(from, to), is_seen(event, leg), from.time < event.time <= to.time
+
+  claim if event.window is some(window) {
+    is_on_side(window.side, from.up(), to.up(), sun.direction(event.time))
+  }
+
+  if event.window is some(window) {
+    wing_tells_the_side(window.side, from.up(), to.up(), sun.direction(event.time))
+  }
+}
+
+proof fn wing_tells_the_side(side: Side, from: Vector, to: Vector, toward: Vector) {
+  spec axis = from.cross(to)
+
+  require axis.length() > 1e-9
+  require (side == :left) == (toward.dot(axis.times(1.0 / axis.length())) > 0.0)
+
+  claim is_on_side(side, from, to, toward)
+
+  if not (from.is_in_range() and to.is_in_range() and toward.is_in_range()) { return }
+  prove axis.x.abs() <= 3.0 and axis.y.abs() <= 3.0 and axis.z.abs() <= 3.0
+  prove (toward.dot(axis) - leftness(from, to, toward)).abs() <= 1e-13
+  prove 0.1 <= 1.0 / axis.length() <= 2e9
+  scaling_keeps_the_sign(axis, toward, 1.0 / axis.length(), leftness(from, to, toward))
+}
+
+proof fn scaling_keeps_the_sign(axis: Vector, toward: Vector, factor: F64, near: F64) {
+  require axis.x.abs() <= 3.0, axis.y.abs() <= 3.0, axis.z.abs() <= 3.0, toward.is_in_range()
+  require 0.1 <= factor <= 2e9, (toward.dot(axis) - near).abs() <= 1e-13
+
+  claim near <= 1e-12 or toward.dot(axis.times(factor)) > 0.0
+  claim near >= -1e-12 or toward.dot(axis.times(factor)) < 0.0
+
+  prove near.abs() <= 10.0
+}
