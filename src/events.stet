@@ -3,7 +3,7 @@
 // Nothing here knows of calendar days or longitudes. It follows the flight in UTC, and reports each
 // time that the sun changes from down to up or back, so the date line can't add or lose one.
 
-part proofs/sides
+part looks, proofs/sides, proofs/steps
 
 import ./globe { Place, Vector }
 import ./route { Leg, Route, Waypoint, are_joined }
@@ -51,7 +51,8 @@ spec fn is_seen(event: SunEvent, leg: Leg) -> Bool {
   opaque
 
   if leg.start < event.time <= leg.end {
-    (event.kind == :sunrise) == (clearance_at(leg, event.time) > 0.0)
+    is_look(leg, event.time)
+      and (event.kind == :sunrise) == (clearance_at(leg, event.time) > 0.0)
       and (if leg.up_at(event.time).place() returns place { identical(event.place, place) })
       and identical(event.window, window_at(leg, event.time))
   }
@@ -70,6 +71,7 @@ internal spec fn fit_flight(events: [SunEvent], legs: [Leg]) -> Bool {
     and (every event in events {
       every leg in legs { is_seen(event, leg) }
     })
+    and (if is_smooth(legs) { match_every_look(events, legs) })
 }
 
 // They're what a new search would find, and all that it claims is true of them.
@@ -100,9 +102,11 @@ internal fn search(legs: [Leg]) -> List<SunEvent> {
 
   spec departs_in_sun = clearance_at(legs[0], legs[0].start) > 0.0
 
+  claim terminates
   claim fit_flight(result, legs)
 
   proof legs_are_in_order(legs)
+  proof no_looks_yet(legs)
   var events = List<SunEvent>(), time = legs[0].start
 
   // This carries over from leg to leg, so a sunrise right at a waypoint is reported only once.
@@ -110,6 +114,8 @@ internal fn search(legs: [Leg]) -> List<SunEvent> {
   for at, leg in legs {
     invariant time == if at == 0 { legs[0].start } else { legs[at - 1].end }
     invariant legs[0].start <= time
+    invariant identical(clearance, clearance_at(legs[max(at - 1, 0)], time))
+    invariant match_looks_before(events, legs, time)
     invariant every event in events { legs[0].start < event.time <= time }
     invariant if events.first() is some(first) { (first.kind == :sunset) == departs_in_sun }
     invariant every event in events {
@@ -117,7 +123,9 @@ internal fn search(legs: [Leg]) -> List<SunEvent> {
     }
 
     while time < leg.end {
-      invariant if time == leg.end { identical(clearance, clearance_at(leg, time)) }
+      invariant identical(clearance, clearance_seen(legs, at, time))
+      invariant is_look(leg, time) and match_looks_before(events, legs, time)
+      invariant every event in events { legs[0].start < event.time <= time }
       invariant alternates(events)
       invariant is_up_after(departs_in_sun, events) == (clearance > 0.0)
       invariant every event in events {
@@ -126,6 +134,8 @@ internal fn search(legs: [Leg]) -> List<SunEvent> {
 
       invariant leg.start <= time <= leg.end
 
+      spec (before, from) = (events, time)
+      proof stays_on_track(legs, at, time)
       was_up = clearance > 0.0
       time = min(time + safe_step(leg, time, clearance), leg.end)
       clearance = clearance_at(leg, time)
@@ -136,9 +146,12 @@ internal fn search(legs: [Leg]) -> List<SunEvent> {
           cases i == at
         }
       }
+
+      proof step_matches_looks(before, events, legs, at, from, time)
     }
   }
 
+  proof no_looks_left(events, legs)
   events
 }
 
@@ -174,6 +187,10 @@ fn horizon_dip(altitude: F64) -> F64 {
 // dip the other half. The dip only changes one way in a leg, so its ends are enough to bound it.
 fn safe_step(leg: Leg, time: Moment, clearance: F64) -> Duration {
   claim result >= 1s
+  claim result % 1s == 0s or time + result >= leg.end
+  claim if result > 1s and is_on_track(leg, time, clearance) {
+    is_steady(leg, time, min(time + result, leg.end), clearance > 0.0)
+  }
 
   allowance = clearance.abs() / 2.0
   speed = sun_speed + leg.arc.to_degrees() / (leg.end - leg.start).float_seconds()
@@ -182,7 +199,14 @@ fn safe_step(leg: Leg, time: Moment, clearance: F64) -> Duration {
   var seconds = (allowance / speed).to_int() else panic("the clearance is a finite angle")
   while seconds > 1 {
     later = min(time + seconds * 1s, leg.end)
-    if (horizon_dip(leg.altitude_at(later)) - dip).abs() <= allowance { return seconds * 1s }
+    if (horizon_dip(leg.altitude_at(later)) - dip).abs() <= allowance {
+      proof if is_on_track(leg, time, clearance) {
+        long_step_is_steady(leg, time, clearance, seconds)
+      }
+
+      return seconds * 1s
+    }
+
     seconds /= 2
   }
 

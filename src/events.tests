@@ -1,4 +1,5 @@
-import ./globe { Vector }
+import random
+import ./globe { Latitude, Vector }
 import ./helpers { utc, waypoint }
 import ./route { Waypoint }
 
@@ -154,4 +155,54 @@ test "a route has the same events whether it found them early or waits to be ask
 test "a route of thousands of years is made at once" {
   route = standing(0.0, 0.0, "2027-01-01 00:00", "9027-01-01 00:00")
   expect route.place_at(utc("5000-01-01 00:00")) is not none
+}
+
+fn expect_to_be_smooth(legs: [Leg], seed: u32) {
+  var rng = random.new(seed)
+  for at, leg in legs {
+    if at > 0 { expect meet_smoothly(legs[at - 1], leg) }
+
+    length = (leg.end - leg.start).micros()
+    for _ in 0..100 {
+      // These range from the whole leg down to nothing.
+      gaps = List.filled_by(3, _ => (rng.below(length + 1) >> rng.below(30)) * 1us)
+      first = if rng.below(2) == 0 { leg.start + gaps[0] } else { leg.end - gaps[0] }
+      middle = min(first + gaps[1], leg.end)
+      span = Span { first, middle, last: min(middle + gaps[2], leg.end) }
+      expect span.is_in(leg) and moves_smoothly(leg, span)
+    }
+  }
+}
+
+// The legs last from a microsecond to 8 years, with any floats as their longitudes and altitudes.
+test "any route is as smooth as the proof of the search supposes" (
+  start: Moment,
+  points: List<(u8, Latitude, F64, F64)>,
+  seed: u32,
+) {
+  var time = start, waypoints = List<Waypoint>()
+  for (gap, latitude, longitude, altitude) in points {
+    if not (longitude.is_finite() and altitude.is_finite()) { continue }
+    time += (1 + Int(gap).pow(6)) * 1us
+    waypoints.push(Waypoint { time, latitude, longitude, altitude })
+  }
+
+  flight = Route(waypoints) catch _ { return }
+  expect_to_be_smooth(flight.legs, seed)
+}
+
+test "so is a real flight, and one that goes almost nowhere or almost halfway around" (seed: u32) {
+  var rng = random.new(seed)
+  (latitude, longitude) = (rng.float() * 170.0 - 85.0, rng.float() * 360.0)
+  (north, east) = each(
+    (rng.float() * 180.0 - 90.0, rng.float() * 360.0),
+    (latitude + 5e-8, longitude),
+    (latitude + 7e-8, longitude),
+    (7e-8 - latitude, longitude + 180.0),
+  )
+
+  start = utc("2027-01-01 00:00") + rng.below(366 * 86_400) * 1s
+  home = Waypoint { time: start, latitude, longitude, altitude: -100.0 }
+  away = Waypoint { time: start + 9h, latitude: north, longitude: east, altitude: 11_000.0 }
+  expect_to_be_smooth(Route([home, away, Waypoint { ..home, time: start + 20h }]).legs, seed)
 }

@@ -1,0 +1,217 @@
+// Proves that the search's long steps skip no look at which the sun would have risen or set.
+
+part of events
+
+spec fn match_looks_before(events: [SunEvent], legs: [Leg], time: Moment) -> Bool {
+  opaque
+
+  if is_smooth(legs) {
+    every at in 0..legs.size {
+      every look: Moment { look >= time or match_look(events, legs, at, look) }
+    }
+  }
+}
+
+// The sun stays on one side of the horizon from one time to the other.
+spec fn is_steady(leg: Leg, from: Moment, to: Moment, is_up: Bool) -> Bool {
+  opaque
+
+  every time: Moment {
+    if from <= time <= to { (clearance_at(leg, time) > 0.0) == is_up }
+  }
+}
+
+// The search is at a time in a smooth leg, and knows the clearance there.
+spec fn is_on_track(leg: Leg, time: Moment, clearance: F64) -> Bool {
+  is_smooth_leg(leg)
+    and leg.start <= time < leg.end
+    and (clearance - clearance_at(leg, time)).abs() <= rounding
+}
+
+proof fn no_looks_yet(legs: [Leg]) {
+  require legs.size > 0, are_joined(legs)
+
+  claim match_looks_before([], legs, legs[0].start)
+
+  legs_are_in_order(legs)
+  prove every at in 0..legs.size { legs[0].start <= legs[at].start }
+}
+
+proof fn no_looks_left(events: [SunEvent], legs: [Leg]) {
+  require legs.size > 0, are_joined(legs), match_looks_before(events, legs, legs[legs.size - 1].end)
+
+  claim if is_smooth(legs) { match_every_look(events, legs) }
+
+  legs_are_in_order(legs)
+  prove every at in 0..legs.size { legs[at].end <= legs[legs.size - 1].end }
+}
+
+proof fn stays_on_track(legs: [Leg], at: Int, time: Moment) {
+  require 0 <= at < legs.size, legs[at].start <= time < legs[at].end
+
+  claim if is_smooth(legs) { is_on_track(legs[at], time, clearance_seen(legs, at, time)) }
+
+  if not is_smooth(legs) { return }
+  prove is_smooth_leg(legs[at])
+  if at > 0 and time == legs[at].start {
+    prove meet_smoothly(legs[at - 1], legs[at])
+  } else {
+    prove moves_smoothly(legs[at], Span { first: time, middle: time, last: time })
+    clearance_is_finite(sky_at(legs[at], time))
+  }
+}
+
+// One step of the search goes from `from` to `to`, and turns the events `before` into `after`.
+proof fn step_matches_looks(
+  before: [SunEvent],
+  after: [SunEvent],
+  legs: [Leg],
+  at: Int,
+  from: Moment,
+  to: Moment,
+) {
+  require 0 <= at < legs.size, are_joined(legs), legs[at].start <= from < to <= legs[at].end
+
+  spec leg = legs[at]
+  spec was_up = clearance_seen(legs, at, from) > 0.0
+  spec has_changed = was_up != (clearance_at(leg, to) > 0.0)
+
+  require is_look(leg, from), is_look(leg, to), match_looks_before(before, legs, from)
+  require every event in before { event.time <= from }
+  require if has_changed { adds_one_at(before, after, to) } else { identical(after, before) }
+  require if is_smooth(legs) {
+    to == min(from + 1s, leg.end) or is_steady(leg, from, to, was_up)
+  }
+
+  claim match_looks_before(after, legs, to)
+
+  if not is_smooth(legs) { return }
+  legs_are_in_order(legs)
+  prove every time: Moment {
+    has_event_at(after, time) == (has_event_at(before, time) or (has_changed and time == to))
+  } by {
+    cases has_changed
+  }
+
+  prove every i in 0..legs.size {
+    every look: Moment { look >= to or match_look(after, legs, i, look) }
+  } by {
+    next = min(look + 1s, legs[i].end)
+    if look < to and legs[i].start <= look < legs[i].end and is_look(legs[i], look) {
+      if look < from {
+        prove i <= at
+        prove next <= from by { cases i == at }
+        prove match_look(before, legs, i, look)
+        prove has_event_at(after, next) == has_event_at(before, next)
+      } else {
+        prove i == at
+        prove not has_event_at(before, next)
+        if to == min(from + 1s, leg.end) {
+          prove look == from
+        } else {
+          prove next <= to
+          prove not has_changed
+          prove (clearance_seen(legs, at, look) > 0.0) == was_up
+          prove (clearance_at(leg, next) > 0.0) == was_up
+        }
+      }
+    }
+  }
+}
+
+spec fn adds_one_at(before: [SunEvent], after: [SunEvent], time: Moment) -> Bool {
+  after.last() is some(event) and event.time == time and identical(after, before + [event])
+}
+
+proof fn long_step_is_steady(leg: Leg, from: Moment, clearance: F64, seconds: Int) {
+  spec allowance = clearance.abs() / 2.0
+  spec to = min(from + seconds * 1s, leg.end)
+
+  require is_on_track(leg, from, clearance)
+  require (allowance / (sun_speed + ground_speed(leg))).to_int() is some(most)
+    and 1 < seconds <= most
+  require (sky_at(leg, to).dip - sky_at(leg, from).dip).abs() <= allowance
+
+  claim is_steady(leg, from, to, clearance > 0.0)
+
+  prove every time: Moment {
+    if from <= time <= to { (clearance_at(leg, time) > 0.0) == (clearance > 0.0) }
+  } by {
+    (first, middle) = (sky_at(leg, from), sky_at(leg, time))
+    prove moves_smoothly(leg, Span { first: from, middle: time, last: to })
+    clearance_is_in_range(first, clearance)
+    speed_is_in_range(leg.arc, leg.end - leg.start)
+    step_uses_its_allowance(allowance, ground_speed(leg), seconds, time - from)
+    sign_is_kept(
+      first,
+      middle,
+      sky_at(leg, to).dip,
+      clearance,
+      (turning_speed + ground_speed(leg)) * (time - from).float_seconds(),
+    )
+  }
+}
+
+spec fn Sky.clearance(self) -> F64 { @height + first_gleam + @dip }
+
+proof fn clearance_is_finite(sky: Sky) {
+  require sky.is_in_range()
+
+  claim (sky.clearance() - sky.clearance()).abs() <= rounding
+}
+
+proof fn clearance_is_in_range(sky: Sky, clearance: F64) {
+  require sky.is_in_range(), (clearance - sky.clearance()).abs() <= rounding
+
+  claim clearance.abs() <= 200.0 and 0.0 <= clearance.abs() / 2.0 <= 101.0
+}
+
+proof fn speed_is_in_range(arc: F64, length: Duration) {
+  require 0.0 <= arc <= 4.0, length > 0s
+
+  claim 0.0 <= arc.to_degrees() / length.float_seconds() <= 1e9
+
+  prove 9e-7 <= length.float_seconds() <= 1e13
+}
+
+// `sun_speed` is a little too fast, which leaves room for rounding in a step of two seconds or
+// more.
+proof fn step_uses_its_allowance(allowance: F64, ground: F64, seconds: Int, elapsed: Duration) {
+  require 0.0 <= allowance <= 101.0, 0.0 <= ground <= 1e9, 0s <= elapsed <= seconds * 1s
+  require (allowance / (sun_speed + ground)).to_int() is some(most) and 1 < seconds <= most
+
+  claim 0.0 <= (turning_speed + ground) * elapsed.float_seconds() <= allowance - 3.2 * rounding
+
+  speed = sun_speed + ground
+  prove 0.004 <= speed <= 2e9
+  prove seconds <= 60_000
+  prove F64(seconds) <= allowance / speed
+  prove speed <= 101.0
+  prove F64(seconds) * speed <= allowance + 1e-7
+  prove 0.0 <= elapsed.float_seconds() <= F64(seconds) + 1e-9
+  slower_goes_less_far(allowance, ground, F64(seconds), elapsed.float_seconds())
+}
+
+proof fn slower_goes_less_far(allowance: F64, ground: F64, seconds: F64, elapsed: F64) {
+  require 0.0 <= allowance <= 101.0, 0.0 <= ground <= 102.0, 1.99 <= seconds <= 60_001.0
+  require 0.0 <= elapsed <= seconds + 1e-9, seconds * (sun_speed + ground) <= allowance + 1e-7
+
+  claim 0.0 <= (turning_speed + ground) * elapsed <= allowance - 3.2 * rounding
+
+  prove (turning_speed + ground) * seconds <= allowance - 3.3 * rounding
+  prove (turning_speed + ground) * (seconds - elapsed) >= -3e-7
+}
+
+proof fn sign_is_kept(first: Sky, middle: Sky, last_dip: F64, clearance: F64, travel: F64) {
+  require first.is_in_range(),
+    middle.is_in_range(),
+    last_dip.abs() <= 91.0,
+    clearance.abs() <= 200.0
+  require (clearance - first.clearance()).abs() <= rounding
+  require 0.0 <= travel <= clearance.abs() / 2.0 - 3.2 * rounding
+  require (middle.height - first.height).abs() <= travel + rounding
+  require (middle.dip - first.dip).abs() <= (last_dip - first.dip).abs() + rounding
+  require (last_dip - first.dip).abs() <= clearance.abs() / 2.0
+
+  claim (middle.clearance() > 0.0) == (clearance > 0.0) by { cases clearance > 0.0 }
+}
