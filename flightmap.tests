@@ -35,3 +35,20 @@ test "pictures of different sizes are refused" {
   flight = tokyo_to_san_francisco()
   expect render(noise(4, 2, 1), noise(2, 4, 2), flight.departure(), flight) fails :different_sizes
 }
+
+test "a kept frame gets the same map as a new one, or is left alone" {
+  (day, night, time) = (noise(40, 20, 1), noise(40, 20, 2), utc("2027-01-07 06:00"))
+  var frame = noise(40, 20, 3).pixels
+  shade_into(edit frame, day, night, time)
+  expect shade_into(edit frame[1..], day, night, time + 6h) fails :wrong_pixel_count(40, 20, 799)
+  expect frame == shade(day, night, time).pixels
+}
+
+test "a failure's message says what's wrong, and where" {
+  expect "{RouteError.too_few_waypoints}" == "a route needs at least two waypoints"
+  expect "{RouteError.bad_position(3)}".starts_with("waypoint 3 is beyond a pole")
+  expect "{RouteError.time_not_later(4)}".starts_with("waypoint 4 isn't later")
+  expect "{RouteError.opposite_side_of_earth(5)}".starts_with("waypoint 5 is exactly opposite")
+  expect "{PictureError.wrong_pixel_count(4, 2, 7)}" == "a picture of 4 by 2 can't have 7 pixels"
+  expect "{PictureError.different_sizes}".ends_with("different sizes")
+}
