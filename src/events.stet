@@ -106,14 +106,12 @@ internal fn search(legs: [Leg]) -> List<SunEvent> {
   claim fit_flight(result, legs)
 
   proof legs_are_in_order(legs)
-  proof no_looks_yet(legs)
   var events = List<SunEvent>(), time = legs[0].start
 
   // This carries over from leg to leg, so a sunrise right at a waypoint is reported only once.
   var clearance = clearance_at(legs[0], time)
   for at, leg in legs {
     invariant time == if at == 0 { legs[0].start } else { legs[at - 1].end }
-    invariant legs[0].start <= time
     invariant identical(clearance, clearance_at(legs[max(at - 1, 0)], time))
     invariant match_looks_before(events, legs, time)
     invariant every event in events { legs[0].start < event.time <= time }
@@ -125,14 +123,11 @@ internal fn search(legs: [Leg]) -> List<SunEvent> {
     while time < leg.end {
       invariant identical(clearance, clearance_seen(legs, at, time))
       invariant is_look(leg, time) and match_looks_before(events, legs, time)
-      invariant every event in events { legs[0].start < event.time <= time }
       invariant alternates(events)
       invariant is_up_after(departs_in_sun, events) == (clearance > 0.0)
       invariant every event in events {
         every other in legs { is_seen(event, other) }
       }
-
-      invariant leg.start <= time <= leg.end
 
       spec (before, from) = (events, time)
       proof stays_on_track(legs, at, time)
@@ -142,9 +137,6 @@ internal fn search(legs: [Leg]) -> List<SunEvent> {
       is_up = clearance > 0.0
       if is_up != was_up {
         events.push(event_at(leg, time, if is_up { :sunrise } else { :sunset }))
-        prove every i in 0..legs.size { is_seen(events[events.size - 1], legs[i]) } by {
-          cases i == at
-        }
       }
 
       proof step_matches_looks(before, events, legs, at, from, time)

@@ -144,12 +144,10 @@ inline fn blend_run(
         is_shaded(block[x - at], day[x], night[x], light.sine(cosines[x]))
       }
     } by {
-      prove identical(sines[x - at], light.sine(cosines[x]))
       blend.run_pixel_is_shaded(block[x - at], day[x], night[x], sines[x - at], band)
     }
 
     for k in 0..lanes { out[at + k] = block[k] }
-    prove every x in at..at + lanes { out[x] == block[x - at] }
     prove every x in start..at { is_shaded(out[x], day[x], night[x], light.sine(cosines[x])) }
     prove every x in at..at + min(outside.trailing_zeros(), lanes) {
       blend.is_in_band(light.sine(cosines[x]), band)

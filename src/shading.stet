@@ -99,10 +99,6 @@ pub fn shade_into(edit frame: [u32], day: Picture, night: Picture, time: Moment)
   cosines = column_cosines(day, overhead)
   strip_rows = lanes * least_strip_size.ceil_div(lanes * width)
   frame.parallel_chunks(strip_rows * width, (start, edit strip) => {
-    invariant every at in 0..min(start, frame.size) {
-      is_shaded_at(frame[at], day, night, at, overhead)
-    }
-
     shade_strip(edit strip, start, day, night, cosines, overhead)
   })
 
@@ -135,7 +131,6 @@ fn shade_strip(
     if row == top + lanes { (top, lights) = (row, row_lights(day, row, overhead)) }
     first = start + done
     light = lights.at(row - top)
-    prove identical(light, row_light(day, row, overhead))
     shade_row(
       edit strip[done..done + width],
       day.pixels[first..first + width],

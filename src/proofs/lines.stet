@@ -97,9 +97,7 @@ proof fn single_precision_is_near(start: F32, slope: F32, sine: F32, exact: F64,
   require is_near_sine(sine, exact), exact.abs() <= 1.01
   require F64(start).abs() <= 25.0 * size, F64(slope).abs() <= 25.0 * size
 
-  claim (F64(start + slope * sine) - (F64(start) + F64(slope) * exact)).abs() <= 5e-5 * size by {
-    cases size == 1.0, size == 256.0, size == 65_536.0
-  }
+  claim (F64(start + slope * sine) - (F64(start) + F64(slope) * exact)).abs() <= 5e-5 * size
 }
 
 proof fn line_is_straight(start: F64, slope: F64, from: F64, to: F64, part: F64, at: F64) {
@@ -114,12 +112,6 @@ proof fn near_ends_give_near_lines(a: F64, b: F64, low: F64, high: F64, part: F6
   require (a - low).abs() <= error, (b - high).abs() <= error
 
   claim (between(a, b, part) - between(low, high, part)).abs() <= 4.0 * error + 1e-6
-
-  gap = (b - high) - (a - low)
-  prove a.abs() <= 3e7 and b.abs() <= 3e7
-  prove gap.abs() <= 2.1 * error + 1e-9
-  prove (gap * part).abs() <= 2.5 * error + 1e-8
-  prove (between(a, b, part) - between(low, high, part) - ((a - low) + gap * part)).abs() <= 5e-7
 }
 
 proof fn line_scales(low: F64, high: F64, part: F64, unit: F64) {
@@ -134,9 +126,4 @@ proof fn errors_add_up(a: F64, b: F64, c: F64, d: F64, e: F64, size: F64) {
   require (c - d).abs() <= 4.0 * (1e-6 * size) + 1e-6, (d - e).abs() <= 1e-6
 
   claim (a - e).abs() <= 7e-5 * size
-
-  prove d.abs() <= 2e8
-  prove c.abs() <= 3e8
-  prove b.abs() <= 4e8
-  prove a.abs() <= 5e8
 }

@@ -41,12 +41,8 @@ proof fn shaded_pixel_keeps_the_rules(
 
   claim keeps_the_rules_at(pixel, day, night, at, overhead)
 
-  prove day.width > 0 and at < min(day.pixels.size, night.pixels.size)
-
   if plain.place_of(at, day.width, day.height) returns place
       and plain.has_sines_in_range(place, overhead) {
-    prove identical(place.latitude, day.latitude_of(at / day.width))
-    prove identical(place.longitude, day.longitude_of(at % day.width))
     (north, tilt) = (place.latitude.to_radians(), overhead.latitude.to_radians())
     hour_angle = (place.longitude - overhead.longitude).to_radians()
     sines_are_near(north.sin(), tilt.sin(), north.cos(), tilt.cos(), hour_angle.cos())
@@ -54,8 +50,6 @@ proof fn shaded_pixel_keeps_the_rules(
     sine =
       row_light(day, at / day.width, overhead).sine(column_cosine(day, at % day.width, overhead))
     exact = plain.sine_of_height(place, overhead)
-    prove blend.is_near_sine(sine, exact)
-    prove pixel == blend.shade_pixel(day.pixels[at], night.pixels[at], sine)
     blend.pixel_keeps_the_rules(day.pixels[at], night.pixels[at], sine, exact)
   }
 }

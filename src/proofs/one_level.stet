@@ -65,10 +65,7 @@ pub proof fn pixel_keeps_the_rules(day: u32, night: u32, sine: F32, exact: F64) 
 
   zone = stops.find_where(stop => stop.sine() > exact) else day_zone
   zone_is_found(exact)
-  if not (0 < zone < day_zone) {
-    prove pixel == wanted
-    return
-  }
+  if not (0 < zone < day_zone) { return }
 
   prove every at in 0..4 {
     -1 <= Int(pixel.be_bytes()[at]) - Int(wanted.be_bytes()[at]) <= 1
@@ -99,16 +96,7 @@ proof fn pixel_is_exact(day: u32, night: u32, sine: F32, exact: F64, zone: Int) 
   prove every at in 0..4 { pixel.be_bytes()[at] == wanted.be_bytes()[at] } by {
     channel_is_rounding(day, night, sine, exact, zone, at)
     whole_levels_stay(pixel.be_bytes()[at], day.be_bytes()[at], night.be_bytes()[at])
-    cases zone == 0, at == 0
   }
-
-  same_bytes(pixel, wanted)
-}
-
-proof fn same_bytes(a: u32, b: u32) {
-  require every at in 0..4 { a.be_bytes()[at] == b.be_bytes()[at] }
-
-  claim a == b
 }
 
 spec fn all_day() -> Mix { Mix { day: 1.0, night: 0.0, glow: 0.0 } }
@@ -150,12 +138,9 @@ proof fn plain_channels(day: u32, night: u32, exact: F64, zone: Int, at: Int) {
   green = plain.level_below(zone, day, night, exact, 2)
   blue = plain.level_below(zone, day, night, exact, 3)
   prove plain.level_below(zone, day, night, exact, at)
-      == plain_level(plain_value(day, night, exact, zone, at)) by {
-    cases at == 0
-  }
+    == plain_level(plain_value(day, night, exact, zone, at))
 
   bytes_of_sum(plain.blend(day, night, exact), alpha, red, green, blue)
-  cases at
 }
 
 proof fn bytes_of_sum(pixel: u32, alpha: u32, red: u32, green: u32, blue: u32) {
@@ -198,9 +183,7 @@ proof fn channel_is_rounding(day: u32, night: u32, sine: F32, exact: F64, zone: 
 proof fn band_is_found(sine: F32) {
   require full_night < sine < full_day
 
-  claim band_of(sine) < day_zone - 1 and is_fast_zone(sine, band_of(sine) + 1) by {
-    cases band_of(sine)
-  }
+  claim band_of(sine) < day_zone - 1 and is_fast_zone(sine, band_of(sine) + 1)
 }
 
 spec fn Mix.is_near(self, other: Mix) -> Bool {
@@ -223,7 +206,6 @@ proof fn copy_has_near_mix(sine: F32, exact: F64, zone: Int, color: Int) {
       <= 6e-5 * most_of(weight)
   } by {
     weights_meet(exact, zone, min(zone, end), weight, color)
-    ends_are_the_pictures(weight, color)
   }
 }
 
@@ -316,32 +298,6 @@ spec fn fast_level(day: u32, night: u32, sine: F32, band: Band, at: Int) -> Int 
   color_level(lit, dark, day_ramps[at - 1].at(band, sine), dark_share, glow, at - 1)
 }
 
-proof fn masks_pick_bytes(pixel: u32) {
-  claim (pixel >> 24) & 0xff == u32(pixel.be_bytes()[0])
-  claim pixel & 0xff_0000 == u32(pixel.be_bytes()[1]) * 65_536
-  claim pixel & 0xff00 == u32(pixel.be_bytes()[2]) * 256
-  claim pixel & 0xff == u32(pixel.be_bytes()[3])
-}
-
-proof fn levels_are_placed(day: u32, night: u32, sine: F32, band: Band) {
-  claim alpha_in_band(day, night, sine, band) == fast_level(day, night, sine, band, 0)
-  claim placed_color(day, night, sine, band, 0, false)
-    == 65_536 * fast_level(day, night, sine, band, 1)
-  claim placed_color(day, night, sine, band, 1, false)
-    == 256 * fast_level(day, night, sine, band, 2)
-  claim placed_color(day, night, sine, band, 2, false) == fast_level(day, night, sine, band, 3)
-
-  masks_pick_bytes(day)
-  masks_pick_bytes(night)
-}
-
-proof fn or_adds(alpha: u32, red: u32, green: u32, blue: u32) {
-  require alpha < 256, red < 256, green < 256, blue < 256
-
-  claim (alpha <<% 24) | ((65_536 * red) | (256 * green) | blue)
-    == ((alpha * 256 + red) * 256 + green) * 256 + blue
-}
-
 proof fn twilight_channels(day: u32, night: u32, sine: F32, at: Int) {
   require 0 <= at < 4
 
@@ -349,12 +305,9 @@ proof fn twilight_channels(day: u32, night: u32, sine: F32, at: Int) {
     == fast_level(day, night, sine, band_of(sine), at)
 
   band = band_of(sine)
-  levels_are_placed(day, night, sine, band)
   alpha = u32(fast_level(day, night, sine, band, 0))
   red = u32(fast_level(day, night, sine, band, 1))
   green = u32(fast_level(day, night, sine, band, 2))
   blue = u32(fast_level(day, night, sine, band, 3))
-  or_adds(alpha, red, green, blue)
   bytes_of_sum(twilight_pixel(day, night, sine), alpha, red, green, blue)
-  cases at
 }

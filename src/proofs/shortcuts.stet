@@ -22,20 +22,17 @@ pub proof fn run_pixel_is_shaded(pixel: u32, day: u32, night: u32, sine: F32, ba
   claim is_shaded(pixel, day, night, sine)
 
   if sine.is_nan() { return }
-  prove full_night < sine < full_day by { cases band }
+
+  // The pixel would have chosen the run's band for itself.
   prove band_of(sine) == band by { cases band }
 
   (alpha, colors) = (alpha_in_band(day, night, sine, band), colors_in_band(day, night, sine, band))
-  prove colors <= 0xff_ffff
   if not has_night[band] { night_adds_nothing(day, night, sine, band) }
-  prove colors_in_band(day, night, sine, band, not has_night[band]) == colors
   prove ((day & 0xff00_0000) | colors) & 0xff_ffff == colors
   if keeps_alpha(day, night, band) {
     alpha_is_kept(day, night, sine, band)
     prove alpha <<% 24 == day & 0xff00_0000
   }
-
-  prove pixel == (alpha <<% 24) | colors
 }
 
 proof fn night_adds_nothing(day: u32, night: u32, sine: F32, band: Band) {

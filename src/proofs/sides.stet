@@ -33,9 +33,6 @@ proof fn wing_tells_the_side(side: Side, from: Vector, to: Vector, toward: Vecto
   claim is_on_side(side, from, to, toward)
 
   if not (from.is_in_range() and to.is_in_range() and toward.is_in_range()) { return }
-  prove axis.x.abs() <= 3.0 and axis.y.abs() <= 3.0 and axis.z.abs() <= 3.0
-  prove (toward.dot(axis) - leftness(from, to, toward)).abs() <= 1e-13
-  prove 0.1 <= 1.0 / axis.length() <= 2e9
   scaling_keeps_the_sign(axis, toward, 1.0 / axis.length(), leftness(from, to, toward))
 }
 
@@ -45,6 +42,4 @@ proof fn scaling_keeps_the_sign(axis: Vector, toward: Vector, factor: F64, near:
 
   claim near <= 1e-12 or toward.dot(axis.times(factor)) > 0.0
   claim near >= -1e-12 or toward.dot(axis.times(factor)) < 0.0
-
-  prove near.abs() <= 10.0
 }

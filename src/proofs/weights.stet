@@ -190,16 +190,12 @@ proof fn edges_are_near_stops() {
 proof fn ends_are_the_pictures(weight: Weight, color: Int) {
   require 0 <= color < 3
 
-  claim identical(weight_at(0, weight, color), plain_weight(0.0, 0, weight, color)) by {
-    cases weight, color
-  }
+  claim identical(weight_at(0, weight, color), plain_weight(0.0, 0, weight, color))
 
   claim identical(
     weight_at(day_zone - 1, weight, color),
     plain_weight(0.0, day_zone, weight, color),
-  ) by {
-    cases weight, color
-  }
+  )
 }
 
 proof fn line_fits(band: Int, weight: Weight, color: Int) {
@@ -214,6 +210,4 @@ proof fn line_fits(band: Int, weight: Weight, color: Int) {
         and line_of(at, :glow, hue).fits()
     }
   }
-
-  cases weight
 }
