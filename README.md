@@ -74,28 +74,56 @@ each time that it's asked.
 
 ## What's proved
 
-- Every pixel that the shading finds to be in full daylight is exactly the day picture's, and every
-  one that it finds to be in full night is exactly the night picture's. Finding the sun's height at
-  a pixel is only tested.
-- `shade_into` fails only when the sizes don't match, and then leaves the frame as it was.
-- Sunrises and sunsets alternate on every route, across the date line or not. They're in order of
-  time, and within the flight. `render` gives none that's past.
-- The sunrises and sunsets that a route keeps are the same as a new search would find.
-- The whole flight's events lead from the sun's state at departure to its state at arrival. So a
-  flight that leaves in the dark and lands in the sun always ends with a sunrise. Finding whether
-  the sun is up is only tested.
+These are proved of the public calls, whenever they return. The prover can't follow trigonometry, so
+three of the proofs rest on a condition, which is only tested.
+
+**The map** of `render`, `shade` and `shade_into`, at any size and time:
+
+- It's exactly the day picture where the sun is at least 6° up, and exactly the night picture where
+  it's at least 18° down. The sun's height is the one that the plain version in src/plain.stet finds.
+- Each pixel's alpha, red, green and blue are within one level of the plain version's.
+- Each pixel is just what shading it by itself would give, so neither the shortcuts for wide rows nor
+  the division into strips changes any.
+- *The condition* of those three is that the pixel's sines and cosines are from -1 to 1.
+- A call fails when the sizes don't match, and only then. `shade_into` then leaves the frame as it
+  was. A new map has the pictures' size.
+
+**The sunrises and sunsets** of any route, however long:
+
+- They alternate, across the date line or not. They're in order of time, and within the flight, and
+  lead from the sun's state at departure to its state at arrival.
+- `render` gives all of the flight's events from `now` on, and no others. Those that a route keeps
+  are the same as a new search would find, and a search always ends.
+- The sun is up at each sunrise, and down at each sunset. Each has the place and the window of its
+  own time, and at a waypoint those of the leg that ends there.
+- None is missed or made up: they're just what you'd find by looking out at each waypoint and every
+  second after it. A glimpse that falls between two looks is missed. *The condition,* in
+  src/looks.stet, is that the angles are in range, that the sun's height changes no faster than the
+  Earth turns and the aircraft travels, that it doesn't jump at a waypoint, and that the horizon dips
+  only one way in a leg.
+- The sun is on the reported side of the great circle between the two waypoints, unless it's within
+  rounding of straight ahead or behind. An exact tie is on the right, and there's no window only if
+  the waypoints are at one place. *The condition* is that the unit vectors to the waypoints and the
+  sun have no coordinate beyond 1.01.
+- A route is refused only for a fault that it has, at the waypoint that the error names.
 
 ## What's only tested
 
-- The SIMD shading is within one color level of the plain version in src/plain.stet. That's tried on
-  generated pictures and times, and on every pixel of built maps up to 3840 × 2160. The two share
-  the solar model and the table of twilight colors.
-- The shortcuts for wide rows change no pixel. Generated rows are compared with shading one pixel at
-  a time, and built maps of nine sizes with fingerprints that were taken before any tuning.
-- No sunrise or sunset is missed or made up, and each has the right time, place and window.
-  Generated flights are compared with a model that looks out every second. A glimpse of the sun
-  that's shorter than a second may be missed.
+- Whether the sun is up at one look, where the aircraft is then, and `degrees_from_nose`. The claims
+  share that arithmetic with the code. Generated flights are compared with a model that uses a
+  navigator's formulas, including flights of over 48 hours and with fractions of a second.
 - The solar model agrees with published equinoxes, solstices and sunrise times.
-- Generated pictures, times and routes cause no panic. A few ranges are checked at run time, so a
-  negative size panics, and so does a `Picture { … }` with the wrong number of pixels. `Picture(…)`
-  reports that count as a failure.
+- The plain version puts day and night in the right places, and its twilight is warm and smooth. It
+  shares the solar model and the table of twilight colors with the fast one.
+- The three conditions above hold for generated pixels, times and routes.
+- Built programs, with their real vector instructions, keep the map's rules at some 300 wide sizes
+  and times, up to 3840 × 2160. Maps of nine sizes have the fingerprints that were taken before any
+  tuning, with `STET_CORES` at 1, 2, 3 and 16.
+- The demo prints and draws what it should, and the example above runs in a project of its own.
+- Generated pictures, times and routes cause no panic.
+
+## What's checked at run time
+
+A few ranges are, such as that of each latitude and longitude that's returned. So a negative size
+panics, and so does a `Picture { … }` with the wrong number of pixels. `Picture(…)` reports that
+count as a failure.

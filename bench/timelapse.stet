@@ -1,4 +1,4 @@
-// Plays whole flights as a time-lapse, as a seatback system would. This is the load in TICKET.md.
+// Plays whole flights as a time-lapse, as a seatback system would.
 // It prints checksums, and logs the times, which leave out the drawing of the two pictures.
 
 import flightmap { Picture, Route, SunEvent, Waypoint }

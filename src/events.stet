@@ -58,7 +58,7 @@ spec fn is_seen(event: SunEvent, leg: Leg) -> Bool {
   }
 }
 
-// What `sun_events` claims, in a form that a route can claim of the events that it keeps.
+// All that the search claims, in a form that a route can claim of the events that it keeps.
 internal spec fn fit_flight(events: [SunEvent], legs: [Leg]) -> Bool {
   require legs.size > 0
 
