@@ -137,6 +137,15 @@ pub fn Route.arrival(self) -> Moment { @legs[@legs.size - 1].end }
 
 // Returns where the aircraft should be, or none before its departure or after its arrival.
 pub fn Route.place_at(self, time: Moment) -> Place? {
+  claim (result is not none) == (@departure() <= time <= @arrival())
+
+  // It's on the leg that's being flown. At a waypoint, that's the leg that ends there, if any does.
+  claim every at, leg in @legs {
+    is_flown = leg.start < time <= leg.end or (at == 0 and time == leg.start)
+    if is_flown and leg.up_at(time).place() returns place { identical(result, some(place)) }
+  }
+
+  proof events.legs_are_in_order(@legs)
   if time < @departure() { return none }
   leg = try @legs.get(@legs.partition_point(each_leg => each_leg.end < time))
   leg.up_at(time).place()

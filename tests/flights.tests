@@ -161,6 +161,19 @@ test "so does a flight that weaves along the edge of the polar night, over the d
   expect_to_match_the_model(waypoints)
 }
 
+test "the aircraft is where the model puts it, all along every leg" (seed: u32) {
+  waypoints = any_flight(seed)
+  route = Route(waypoints)
+  for at in 1..waypoints.size {
+    (from, to) = (waypoints[at - 1], waypoints[at])
+    for step in 0..=7 {
+      time = from.time + (to.time - from.time) * step / 7
+      place = route.place_at(time) else panic("the time is during the flight")
+      expect distance(spot(place.latitude, place.longitude), look_out(from, to, time).here) < 1e-6
+    }
+  }
+}
+
 // The legs last from a microsecond to 12 days, with any floats as their longitudes and altitudes.
 test "any waypoints are refused, or give events that alternate" (
   points: List<(u8, Latitude, F64, F64)>,

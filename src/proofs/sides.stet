@@ -2,7 +2,7 @@
 
 part of events
 
-proof fn legs_are_in_order(legs: [Leg]) {
+internal proof fn legs_are_in_order(legs: [Leg]) {
   require are_joined(legs)
 
   claim every later in 0..legs.size {
