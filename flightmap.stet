@@ -62,6 +62,7 @@ pub fn shade(day: Picture, night: Picture, time: Moment) -> Picture fails Pictur
 pub fn shade_into(edit frame: [u32], day: Picture, night: Picture, time: Moment)
     fails PictureError {
   claim succeeds == (shading.have_one_size(day, night) and frame.size == day.pixels.size)
+  claim if fails problem { problem == shading.problem_with(frame.size, day, night) }
   claim if succeeds { shading.is_map(frame, day, night, time) } else { frame == old frame }
 
   shading.shade_into(edit frame, day, night, time)

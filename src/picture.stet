@@ -21,6 +21,13 @@ PictureError is Shown {
 pub fn Picture.new(width: Size, height: Size, take pixels: List<u32>) -> Picture
     fails PictureError {
   claim succeeds == (old pixels.size == width * height)
+  claim if succeeds {
+    result.width == width and result.height == height and result.pixels == old pixels
+  }
+
+  claim if fails problem {
+    problem == :wrong_pixel_count(width, height, old pixels.size)
+  }
 
   if width.checked_mul(height) != pixels.size {
     fail :wrong_pixel_count(width, height, pixels.size)

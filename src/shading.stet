@@ -26,6 +26,12 @@ pub spec fn have_one_size(a: Picture, b: Picture) -> Bool {
   a.width == b.width and a.height == b.height
 }
 
+// What a caller is told when a frame and two pictures don't all match.
+pub spec fn problem_with(frame_size: Int, day: Picture, night: Picture) -> PictureError {
+  if not have_one_size(day, night) { return :different_sizes }
+  :wrong_pixel_count(day.width, day.height, frame_size)
+}
+
 // Each pixel is exact in full daylight and full night, and within one level of the plain version.
 // It's also just what shading it by itself would give, however the work was divided.
 pub spec fn is_map(pixels: [u32], day: Picture, night: Picture, time: Moment) -> Bool {
@@ -85,7 +91,7 @@ pub proof fn map_is_near_the_plain_one(day: Picture, night: Picture, time: Momen
 pub fn shade_into(edit frame: [u32], day: Picture, night: Picture, time: Moment)
     fails PictureError {
   claim succeeds == (have_one_size(day, night) and frame.size == day.pixels.size)
-  claim if not have_one_size(day, night) { fails :different_sizes }
+  claim if fails problem { problem == problem_with(frame.size, day, night) }
   claim if succeeds { is_map(frame, day, night, time) } else { frame == old frame }
 
   (width, height) = (day.width, day.height)
