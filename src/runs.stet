@@ -28,7 +28,7 @@ pub simd fn shade_runs(
   require day.size == out.size, night.size == out.size, cosines.size == out.size
 
   claim terminates
-  claim result <= out.size
+  claim out.size - lanes < result <= out.size
   claim every x in 0..result { is_shaded(out[x], day[x], night[x], light.sine(cosines[x])) }
 
   var at: Size = 0, fetched: Size = 0
