@@ -17,10 +17,12 @@ sunset at 2027-06-21T09:40:16.000Z, on the left
 sunrise at 2027-06-21T14:03:16.000Z, on the left
 END
 
-# Callers copy the example for their own routes. In this one, the aircraft holds at 11,000 m.
-sed 's/latitude: 38.6, longitude: -125.0/latitude: 35.9, longitude: 143.0/' src/main.stet > holding
-mv holding src/main.stet
-stet run src/main.stet > printed
-diff - printed <<END
-sunset at 2027-06-21T10:07:09.000Z
-END
+# Callers copy the example for their own routes, so it has to be right for each kind of window. From
+# its second waypoint, the aircraft here flies north, flies south or holds.
+cp src/main.stet example
+for ending in '60.0:, on the left' '10.0:, on the right' '35.9:'; do
+  sed "s/38.6, longitude: -125.0/${ending%:*}, longitude: 143.0/" example > src/main.stet
+  stet run src/main.stet > printed
+  echo "sunset at TIME${ending#*:}" > expected
+  head -n 1 printed | sed 's/2027[^Z]*Z/TIME/' | diff expected -
+done
