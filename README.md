@@ -22,8 +22,8 @@ fn main() {
 
   view = flightmap.render(day, night, takeoff + 1h, route)  // Show view.map.pixels on the screen.
   for event in view.upcoming {
-    side = event.window?.side.name else "ground"
-    Console.print("{event.kind.name} at {event.time}, on the {side}")
+    side = if event.window is some(window) { ", on the {window.side.name}" } else { "" }
+    Console.print("{event.kind.name} at {event.time}{side}")
   }
 }
 ```
@@ -44,8 +44,9 @@ least 18° down. In between, the map goes through gold, orange, rose, violet and
 **A route** is two or more waypoints, each later than the last, with altitudes in meters. The
 aircraft flies a great circle between them. A sunrise or sunset is when the sun's top edge crosses
 the horizon as seen from the cabin. Its `window` has the side, left or right, and
-`degrees_from_nose`, which tells you if the sun is too far ahead or behind to see well. The solar
-model is good to about 0.01° from 1950 to 2050.
+`degrees_from_nose`, which tells you if the sun is too far ahead or behind to see well. There's no
+window between two waypoints that are at one place, whether the aircraft is parked or holding. The
+solar model is good to about 0.01° from 1950 to 2050.
 
 ## Demo and speed
 

@@ -21,7 +21,7 @@ pub data SunEvent {
   kind: SunEventKind,
   time: Moment,
   place: Place,
-  window: Window?,  // This is none if the aircraft is standing still.
+  window: Window?,  // This is none if the aircraft stays at one place, parked or holding.
 }
 
 const earth_radius = 6_371_000.0  // In meters.
