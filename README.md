@@ -86,8 +86,9 @@ three of the proofs rest on a condition, which is only tested.
 - Each pixel is just what shading it by itself would give, so neither the shortcuts for wide rows nor
   the division into strips changes any.
 - *The condition* of those three is that the pixel's sines and cosines are from -1 to 1.
-- A call fails when the sizes don't match, and only then. `shade_into` then leaves the frame as it
-  was. A new map has the pictures' size.
+- A call fails when the sizes don't match, and only then, with the error for that mismatch.
+  `shade_into` then leaves the frame as it was. A new map has the pictures' size, and `Picture(…)`
+  keeps the size and the pixels that it's given.
 
 **The sunrises and sunsets** of any route, however long:
 
@@ -107,19 +108,22 @@ three of the proofs rest on a condition, which is only tested.
   the waypoints are at one place. *The condition* is that the unit vectors to the waypoints and the
   sun have no coordinate beyond 1.01.
 - A route is refused only for a fault that it has, at the waypoint that the error names.
+- `place_at` gives a place from departure to arrival, and at no other time. It takes it from the leg
+  that's being flown then.
 
 ## What's only tested
 
 - Whether the sun is up at one look, where the aircraft is then, and `degrees_from_nose`. The claims
   share that arithmetic with the code. Generated flights are compared with a model that uses a
   navigator's formulas, including flights of over 48 hours and with fractions of a second.
-- The solar model agrees with published equinoxes, solstices and sunrise times.
+- The solar model agrees with published equinoxes, solstices and sunrise times, and is within 0.011°
+  of a finer model from 1950 to 2050. Nothing compares a sunrise at altitude with a published one.
 - The plain version puts day and night in the right places, and its twilight is warm and smooth. It
   shares the solar model and the table of twilight colors with the fast one.
 - The three conditions above hold for generated pixels, times and routes.
 - Built programs, with their real vector instructions, keep the map's rules at some 300 wide sizes
   and times, up to 3840 × 2160. Maps of nine sizes have the fingerprints that were taken before any
-  tuning, with `STET_CORES` at 1, 2, 3 and 16.
+  tuning, with `STET_CORES` at 1, 2, 3 and 16, and without AVX-512. None of this has been run on ARM.
 - The demo prints and draws what it should, and the example above runs in a project of its own.
 - Generated pictures, times and routes cause no panic.
 
