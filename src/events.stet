@@ -116,13 +116,11 @@ internal fn search(legs: [Leg]) -> List<SunEvent> {
     invariant match_looks_before(events, legs, time)
     invariant every event in events { legs[0].start < event.time <= time }
     invariant if events.first() is some(first) { (first.kind == :sunset) == departs_in_sun }
-    invariant every event in events {
-      every other in legs { is_seen(event, other) }
-    }
 
     while time < leg.end {
-      invariant identical(clearance, clearance_seen(legs, at, time))
+      // The search only stops at looks, and has accounted for all the earlier ones.
       invariant is_look(leg, time) and match_looks_before(events, legs, time)
+      invariant identical(clearance, clearance_seen(legs, at, time))
       invariant alternates(events)
       invariant is_up_after(departs_in_sun, events) == (clearance > 0.0)
       invariant every event in events {

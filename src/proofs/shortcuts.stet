@@ -24,7 +24,7 @@ pub proof fn run_pixel_is_shaded(pixel: u32, day: u32, night: u32, sine: F32, ba
   if sine.is_nan() { return }
 
   // The pixel would have chosen the run's band for itself.
-  prove band_of(sine) == band by { cases band }
+  prove band_of(sine) == band
 
   (alpha, colors) = (alpha_in_band(day, night, sine, band), colors_in_band(day, night, sine, band))
   if not has_night[band] { night_adds_nothing(day, night, sine, band) }

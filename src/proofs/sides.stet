@@ -36,6 +36,8 @@ proof fn wing_tells_the_side(side: Side, from: Vector, to: Vector, toward: Vecto
   scaling_keeps_the_sign(axis, toward, 1.0 / axis.length(), leftness(from, to, toward))
 }
 
+// Why the side is right: the wing is the axis times a positive number, and rounding is too small to
+// matter outside the margin.
 proof fn scaling_keeps_the_sign(axis: Vector, toward: Vector, factor: F64, near: F64) {
   require axis.x.abs() <= 3.0, axis.y.abs() <= 3.0, axis.z.abs() <= 3.0, toward.is_in_range()
   require 0.1 <= factor <= 2e9, (toward.dot(axis) - near).abs() <= 1e-13
