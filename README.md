@@ -48,6 +48,9 @@ the horizon as seen from the cabin. Its `window` has the side, left or right, an
 window between two waypoints that are at one place, whether the aircraft is parked or holding. The
 solar model is good to about 0.01° from 1950 to 2050.
 
+**The longest flight** is 48 hours. A route that lasts any longer is refused with `too_long`, which
+names the first waypoint that's more than 48 hours after the departure.
+
 ## Demo and speed
 
     stet build demo/main.stet -o tmp/demo
@@ -70,8 +73,7 @@ with AVX-512. With only AVX2, they're about half as long again.
 
 The shading uses all the cores that the program may, which `STET_CORES` limits, and the map is the
 same on any number. Besides the map, it allocates only 4 bytes for each column. Make a `Route` once
-and keep it: one of up to 48 hours finds its sunrises and sunsets when it's made, and a longer one
-each time that it's asked.
+and keep it, since it finds its sunrises and sunsets when it's made.
 
 ## What's proved
 
@@ -90,7 +92,7 @@ three of the proofs rest on a condition, which is only tested.
   `shade_into` then leaves the frame as it was. A new map has the pictures' size, and `Picture(…)`
   keeps the size and the pixels that it's given.
 
-**The sunrises and sunsets** of any route, however long:
+**The sunrises and sunsets** of any route:
 
 - They alternate, across the date line or not. They're in order of time, and within the flight, and
   lead from the sun's state at departure to its state at arrival.
@@ -115,7 +117,7 @@ three of the proofs rest on a condition, which is only tested.
 
 - Whether the sun is up at one look, where the aircraft is then, and `degrees_from_nose`. The claims
   share that arithmetic with the code. Generated flights are compared with a model that uses a
-  navigator's formulas, including flights of over 48 hours and with fractions of a second.
+  navigator's formulas, including flights of 48 hours and with fractions of a second.
 - The solar model agrees with published equinoxes, solstices and sunrise times, and is within 0.011°
   of a finer model from 1950 to 2050. Nothing compares a sunrise at altitude with a published one.
 - The plain version puts day and night in the right places, and its twilight is warm and smooth. It

@@ -46,7 +46,7 @@ fn main() {
     report("a map of {width} by {height}", time => flightmap.shade(day, night, time).pixels[0])
   }
 
-  for (name, length) in [("9 hours", 9h), ("a year", 365 * 24h)] {
+  for (name, length) in [("9 hours", 9h), ("48 hours", 48h)] {
     report("a route of {name}", time => journey(time, length).arrival().seconds())
     report("  with its events", time => flightmap.sun_events(journey(time, length)).size)
   }

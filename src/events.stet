@@ -92,7 +92,7 @@ pub fn sun_events(route: Route) -> List<SunEvent> {
   claim if result.first() is some(first) { (first.kind == :sunset) == departs_in_sun }
   claim is_up_after(departs_in_sun, result) == arrives_in_sun
 
-  if route.known_events is some(known) { known } else { search(route.legs) }
+  route.known_events
 }
 
 // Follows the flight from its departure to its arrival.

@@ -14,6 +14,11 @@ fn standing(latitude: F64, longitude: F64, from: Str, to: Str, altitude: F64 = 0
   ])
 }
 
+fn two_days_at(latitude: F64, longitude: F64, from: Moment) -> Route {
+  first = Waypoint { time: from, latitude, longitude, altitude: 0.0 }
+  Route([first, Waypoint { ..first, time: from + 48h }])
+}
+
 test "on the ground in London, the times are the almanac's, and there's no window" {
   (day, rise, set) = each(("2024-06-21", "03:43", "20:21"), ("2024-12-21", "08:04", "15:53"))
   events = sun_events(standing(51.507, -0.128, "{day} 00:00", "{day} 23:59"))
@@ -65,7 +70,9 @@ test "an aircraft that outruns the sun sees it rise in the west" {
 
 test "the midnight sun and the polar night have no events" {
   month = each("06", "12")
-  expect sun_events(standing(78.2, 15.6, "2027-{month}-01 00:00", "2027-{month}-30 00:00")) == []
+  for day in 0..28 {
+    expect sun_events(two_days_at(78.2, 15.6, utc("2027-{month}-01 00:00") + day * 24h)) == []
+  }
 }
 
 test "a glimpse of the sun that lasts only minutes is found" {
@@ -134,27 +141,21 @@ test "a flight at either end of the clock has its events" {
     Moment.epoch() - Duration.from_ms(1 << 60),
     Moment.epoch() + Duration.from_ms(1 << 60) - 48h,
   )
-  first = Waypoint { time: start, latitude: 0.0, longitude: 0.0, altitude: 0.0 }
-  expect sun_events(Route([first, Waypoint { ..first, time: start + 48h }])).size == 4
+  expect sun_events(two_days_at(0.0, 0.0, start)).size == 4
 }
 
 test "a year on the date line has one sunrise and one sunset a day" {
-  events = sun_events(standing(-17.0, each(180.0, -180.0), "2027-01-01 12:00", "2028-01-01 12:00"))
-  expect events.size == 2 * 365
-  for at, event in events { expect (event.kind == :sunrise) == (at % 2 == 0) }
+  longitude = each(180.0, -180.0)
+  for day in 0..364 {
+    route = two_days_at(-17.0, longitude, utc("2027-01-01 12:00") + day * 24h)
+    expect kinds(sun_events(route)) == [:sunrise, :sunset, :sunrise, :sunset]
+  }
 }
 
-test "a route has the same events whether it found them early or waits to be asked" {
-  (end, is_early) = each(("2027-03-22 00:00", true), ("2027-03-22 00:01", false))
-  route = standing(0.0, 0.0, "2027-03-20 00:00", end)
-  expect (route.known_events is not none) == is_early
+test "a route keeps the events that a new search finds" {
+  route = standing(0.0, 0.0, "2027-03-20 00:00", "2027-03-22 00:00")
   expect kinds(sun_events(route)) == [:sunrise, :sunset, :sunrise, :sunset]
   expect sun_events(route) == search(route.legs)
-}
-
-test "a route of thousands of years is made at once" {
-  route = standing(0.0, 0.0, "2027-01-01 00:00", "9027-01-01 00:00")
-  expect route.place_at(utc("5000-01-01 00:00")) is not none
 }
 
 fn expect_to_be_smooth(legs: [Leg], seed: u32) {
@@ -174,7 +175,7 @@ fn expect_to_be_smooth(legs: [Leg], seed: u32) {
   }
 }
 
-// The legs last from a microsecond to 8 years, with any floats as their longitudes and altitudes.
+// The legs last from a microsecond to 48 hours, with any floats as their longitudes and altitudes.
 test "any route is as smooth as the proof of the search supposes" (
   start: Moment,
   points: List<(u8, Latitude, F64, F64)>,
@@ -183,8 +184,9 @@ test "any route is as smooth as the proof of the search supposes" (
   var time = start, waypoints = List<Waypoint>()
   for (gap, latitude, longitude, altitude) in points {
     if not (longitude.is_finite() and altitude.is_finite()) { continue }
-    time += (1 + Int(gap).pow(6)) * 1us
+    time = min(time + (1 + Int(gap).pow(5) / 6) * 1us, start + 48h)
     waypoints.push(Waypoint { time, latitude, longitude, altitude })
+    if time == start + 48h { break }
   }
 
   flight = Route(waypoints) catch _ { return }

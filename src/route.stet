@@ -17,6 +17,7 @@ pub type RouteError =
   | bad_position(Int)
   | time_not_later(Int)
   | opposite_side_of_earth(Int)
+  | too_long(Int)
 
 RouteError is Shown {
   fn text(self) -> Text {
@@ -27,9 +28,15 @@ RouteError is Shown {
       :opposite_side_of_earth(at) => {
         "waypoint {at} is exactly opposite the one before it, so it needs another in between"
       }
+      :too_long(at) => {
+        "waypoint {at} is more than {longest_flight / 1h} hours after the departure, which is too long"
+      }
     }
   }
 }
+
+// A longer route has a wrong date, and searching years for sunrises would freeze the screen.
+const longest_flight = 48h
 
 // Waypoints that are this close, in radians, are the same place. It's about 6 mm.
 const same_place = 1e-9
@@ -48,17 +55,13 @@ internal data Leg {
 } where start < end
 
 // A map asks for the same sunrises and sunsets in every frame, so a route finds them when it's
-// made. That takes longer the longer it lasts, so a route that lasts more than this waits to be
-// asked.
-const longest_searched_early = 48h
-
-pub type Route {
-  internal readonly legs: List<Leg>,
-  internal readonly known_events: List<SunEvent>?,
-} where legs.size > 0
+// made.
+pub type Route { internal readonly legs: List<Leg>, internal readonly known_events: List<SunEvent> }
+  where legs.size > 0
   claim are_joined(@legs)
-  claim if @known_events is some(known) { identical(known, events.search(@legs)) }
-  claim if @known_events is some(known) { events.fit_flight(known, @legs) }
+  claim @legs[@legs.size - 1].end - @legs[0].start <= 48h
+  claim identical(@known_events, events.search(@legs))
+  claim events.fit_flight(@known_events, @legs)
 
 // Each leg starts when the one before it ends.
 internal spec fn are_joined(legs: [Leg]) -> Bool {
@@ -93,6 +96,10 @@ pub fn Route.new(waypoints: [Waypoint]) -> Route fails RouteError {
         0 < at < waypoints.size and waypoints[at].time <= waypoints[at - 1].time
       :opposite_side_of_earth(at) =>
         0 < at < waypoints.size and are_opposite(waypoints[at - 1], waypoints[at])
+      :too_long(at) => 0 < at < waypoints.size
+        and waypoints[waypoints.size - 1].time - waypoints[0].time > 48h
+        and waypoints[at].time - waypoints[0].time > 48h
+        and every point in waypoints[..at] { point.time - waypoints[0].time <= 48h }
     }
   }
 
@@ -126,9 +133,12 @@ pub fn Route.new(waypoints: [Waypoint]) -> Route fails RouteError {
     legs.push(leg_between(waypoints[at - 1], waypoints[at], at))
   }
 
-  is_short = legs[legs.size - 1].end - legs[0].start <= longest_searched_early
-  known_events = if is_short { events.search(legs) } else { none }
-  Route { legs, known_events }
+  departure = waypoints[0].time
+  if waypoints.find_where(point => point.time - departure > longest_flight) is some(at) {
+    fail :too_long(at)
+  }
+
+  Route { legs, known_events: events.search(legs) }
 }
 
 pub fn Route.departure(self) -> Moment { @legs[0].start }

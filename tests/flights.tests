@@ -128,11 +128,12 @@ test "so does a flight whose times aren't whole seconds" (seed: u32) {
   expect_to_match_the_model(waypoints)
 }
 
-// A route that lasts over 48 hours keeps no events, and searches when it's asked.
-test "so does a flight of two or three days" (seed: u32) {
+test "so does a flight of 48 hours, or just under" (seed: u32) {
   set_time_limit(300s)
   var waypoints = any_flight(seed), rng = random.new(seed)
-  (first_late, delay) = (1 + rng.below(waypoints.size - 1), 48h + rng.below(1_000_000) * 1us)
+  first_late = 1 + rng.below(waypoints.size - 1)
+  length = if rng.below(2) == 0 { 48h } else { 48h - rng.below(1_000_000) * 1us }
+  delay = length - (waypoints[waypoints.size - 1].time - waypoints[0].time)
   for edit point in waypoints[first_late..] { point.time += delay }
   expect_to_match_the_model(waypoints)
 }
@@ -174,14 +175,15 @@ test "the aircraft is where the model puts it, all along every leg" (seed: u32) 
   }
 }
 
-// The legs last from a microsecond to 12 days, with any floats as their longitudes and altitudes.
+// The legs last from a microsecond to 48 hours, with any floats as their longitudes and altitudes.
 test "any waypoints are refused, or give events that alternate" (
   points: List<(u8, Latitude, F64, F64)>,
 ) {
   var time = Moment.epoch(), waypoints = List<Waypoint>()
   for (gap, latitude, longitude, altitude) in points {
-    time += (1 + Int(gap).pow(5)) * 1us
+    time = min(time + (1 + Int(gap).pow(5) / 6) * 1us, Moment.epoch() + 48h)
     waypoints.push(Waypoint { time, latitude, longitude, altitude })
+    if time == Moment.epoch() + 48h { break }
   }
 
   route = Route(waypoints) catch _ { return }
