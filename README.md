@@ -41,12 +41,18 @@ north at the top and the date line at the sides. Pixels are `0xAARRGGBB`, row by
 be the same size. It's full daylight where the sun is at least 6° up, and full night where it's at
 least 18° down. In between, the map goes through gold, orange, rose, violet and deep blue.
 
-**A route** is two or more waypoints, each later than the last, with altitudes in meters. The
-aircraft flies a great circle between them. A sunrise or sunset is when the sun's top edge crosses
-the horizon as seen from the cabin. Its `window` has the side, left or right, and
-`degrees_from_nose`, which tells you if the sun is too far ahead or behind to see well. There's no
-window between two waypoints that are at one place, whether the aircraft is parked or holding. The
-solar model is good to about 0.01° from 1950 to 2050.
+**A route** is two or more waypoints in order of time, with altitudes in meters. The aircraft flies a
+great circle between them. A sunrise or sunset is when the sun's top edge crosses the horizon as seen
+from the cabin. Its `window` has the side, left or right, and `degrees_from_nose`, which tells you if
+the sun is too far ahead or behind to see well. There's no window between two waypoints that are at
+one place, whether the aircraft is parked or holding. The solar model is good to about 0.01° from
+1950 to 2050.
+
+**Waypoints may share a time,** as in a plan that's timed in whole minutes. The first of them is flown
+and the others are skipped, but at the arrival time the last is flown, so that the flight still begins
+and ends at its airports. The route answers as if the skipped ones had been left out. It needs two
+different times, and a waypoint that's earlier than the one before it is refused, with
+`time_not_later`. An index in an error is that in your own list, with the skipped waypoints counted.
 
 **The longest flight** is 48 hours. A route that lasts any longer is refused with `too_long`, which
 names the first waypoint that's more than 48 hours after the departure.

@@ -45,9 +45,10 @@ test "a kept frame gets the same map as a new one, or is left alone" {
 }
 
 test "a failure's message says what's wrong, and where" {
-  expect "{RouteError.too_few_waypoints}" == "a route needs at least two waypoints"
+  expect "{RouteError.too_few_waypoints}"
+    == "a route needs at least two waypoints with different times"
   expect "{RouteError.bad_position(3)}".starts_with("waypoint 3 is beyond a pole")
-  expect "{RouteError.time_not_later(4)}".starts_with("waypoint 4 isn't later")
+  expect "{RouteError.time_not_later(4)}".starts_with("waypoint 4 is earlier than")
   expect "{RouteError.opposite_side_of_earth(5)}".starts_with("waypoint 5 is exactly opposite")
   expect "{RouteError.too_long(6)}".starts_with("waypoint 6 is more than 48 hours after")
   expect "{PictureError.wrong_pixel_count(4, 2, 7)}" == "a picture of 4 by 2 can't have 7 pixels"

@@ -11,7 +11,7 @@ pub data Waypoint {
   altitude: F64,   // Meters above sea level.
 }
 
-// Each number is the index of the waypoint that's at fault.
+// Each number is the index of the waypoint that's at fault, with any skipped ones counted.
 pub type RouteError =
   | too_few_waypoints
   | bad_position(Int)
@@ -22,11 +22,11 @@ pub type RouteError =
 RouteError is Shown {
   fn text(self) -> Text {
     match self {
-      :too_few_waypoints => "a route needs at least two waypoints"
+      :too_few_waypoints => "a route needs at least two waypoints with different times"
       :bad_position(at) => "waypoint {at} is beyond a pole, or has a number that isn't finite"
-      :time_not_later(at) => "waypoint {at} isn't later than the one before it"
+      :time_not_later(at) => "waypoint {at} is earlier than the one before it"
       :opposite_side_of_earth(at) => {
-        "waypoint {at} is exactly opposite the one before it, so it needs another in between"
+        "waypoint {at} is exactly opposite the one flown before it, so it needs another in between"
       }
       :too_long(at) => {
         "waypoint {at} is more than {longest_flight / 1h} hours after the departure, which is too long"
@@ -86,16 +86,40 @@ spec fn are_opposite(a: Waypoint, b: Waypoint) -> Bool {
   not (a.up().cross(b.up()).length() > 1e-9) and a.up().dot(b.up()) < 0.0
 }
 
+spec fn are_in_order(waypoints: [Waypoint]) -> Bool {
+  every at in 1..waypoints.size { waypoints[at - 1].time <= waypoints[at].time }
+}
+
+// Of the waypoints in a row that have one time, all but the first are skipped. At the arrival time,
+// all but the last are.
+spec fn is_skipped(waypoints: [Waypoint], at: Int) -> Bool {
+  require 0 <= at < waypoints.size
+
+  if waypoints[at].time == waypoints[waypoints.size - 1].time {
+    at < waypoints.size - 1
+  } else {
+    at > 0 and waypoints[at].time == waypoints[at - 1].time
+  }
+}
+
+// The waypoints at these indexes are flown one after the other.
+internal spec fn are_flown_in_turn(waypoints: [Waypoint], from: Int, to: Int) -> Bool {
+  0 <= from < to < waypoints.size
+    and not is_skipped(waypoints, from)
+    and not is_skipped(waypoints, to)
+    and every at in from + 1..to { is_skipped(waypoints, at) }
+}
+
 pub fn Route.new(waypoints: [Waypoint]) -> Route fails RouteError {
   // A route is refused only for a fault that it has, at the waypoint that's named.
   claim if fails problem {
     match problem {
-      :too_few_waypoints => waypoints.size < 2
+      :too_few_waypoints => every point in waypoints { point.time == waypoints[0].time }
       :bad_position(at) => 0 <= at < waypoints.size and not is_position(waypoints[at])
-      :time_not_later(at) =>
-        0 < at < waypoints.size and waypoints[at].time <= waypoints[at - 1].time
-      :opposite_side_of_earth(at) =>
-        0 < at < waypoints.size and are_opposite(waypoints[at - 1], waypoints[at])
+      :time_not_later(at) => 0 < at < waypoints.size and waypoints[at].time < waypoints[at - 1].time
+      :opposite_side_of_earth(at) => any from in 0..at {
+        are_flown_in_turn(waypoints, from, at) and are_opposite(waypoints[from], waypoints[at])
+      }
       :too_long(at) => 0 < at < waypoints.size
         and waypoints[waypoints.size - 1].time - waypoints[0].time > 48h
         and waypoints[at].time - waypoints[0].time > 48h
@@ -103,17 +127,25 @@ pub fn Route.new(waypoints: [Waypoint]) -> Route fails RouteError {
     }
   }
 
+  // One that's accepted has no fault.
   claim if succeeds {
     every point in waypoints { is_position(point) }
   }
 
   claim if succeeds {
-    every at in 1..waypoints.size { not are_opposite(waypoints[at - 1], waypoints[at]) }
+    are_in_order(waypoints) and 0s < waypoints[waypoints.size - 1].time - waypoints[0].time <= 48h
   }
 
+  // The legs are joined in time, so these leave no room for any other.
   claim if succeeds {
-    result.legs.size == waypoints.size - 1
-      and every at, leg in result.legs { leg.joins(waypoints[at], waypoints[at + 1]) }
+    every to in 0..waypoints.size {
+      every from in 0..to {
+        if are_flown_in_turn(waypoints, from, to) {
+          not are_opposite(waypoints[from], waypoints[to])
+            and any leg in result.legs { leg.joins(waypoints[from], waypoints[to]) }
+        }
+      }
+    }
   }
 
   claim if succeeds {
@@ -123,19 +155,20 @@ pub fn Route.new(waypoints: [Waypoint]) -> Route fails RouteError {
 
   if waypoints.size < 2 { fail :too_few_waypoints }
   if waypoints.find_where(point => not point.is_valid()) is some(at) { fail :bad_position(at) }
-
-  var legs = List<Leg>()
   for at in 1..waypoints.size {
-    invariant legs.size == at - 1
-    invariant every i, leg in legs { leg.joins(waypoints[i], waypoints[i + 1]) }
-    invariant every i in 1..at { not are_opposite(waypoints[i - 1], waypoints[i]) }
-
-    legs.push(leg_between(waypoints[at - 1], waypoints[at], at))
+    if waypoints[at].time < waypoints[at - 1].time { fail :time_not_later(at) }
   }
 
   departure = waypoints[0].time
+  if waypoints[waypoints.size - 1].time == departure { fail :too_few_waypoints }
   if waypoints.find_where(point => point.time - departure > longest_flight) is some(at) {
     fail :too_long(at)
+  }
+
+  flown = flown_indexes(waypoints)
+  var legs = List<Leg>()
+  for at in 1..flown.size {
+    legs.push(leg_between(waypoints[flown[at - 1]], waypoints[flown[at]], flown[at]))
   }
 
   Route { legs, known_events: events.search(legs) }
@@ -161,6 +194,21 @@ pub fn Route.place_at(self, time: Moment) -> Place? {
   leg.up_at(time).place()
 }
 
+// Returns the indexes of the waypoints that are flown. Of those that share a time, that's the
+// first, or at the arrival the last, so that the flight still begins and ends at its airports.
+fn flown_indexes(waypoints: [Waypoint]) -> List<Int> {
+  require waypoints.size > 0
+
+  last = waypoints.size - 1
+  var flown: List<Int> = [0]
+  for at in 1..last {
+    if waypoints[at - 1].time < waypoints[at].time < waypoints[last].time { flown.push(at) }
+  }
+
+  flown.push(last)
+  flown
+}
+
 fn Waypoint.is_valid(self) -> Bool {
   Latitude.of(@latitude) is not none and @longitude.is_finite() and @altitude.is_finite()
 }
@@ -168,7 +216,7 @@ fn Waypoint.is_valid(self) -> Bool {
 internal fn Waypoint.up(self) -> Vector { globe.up_at(@latitude, @longitude.floor_mod(360.0)) }
 
 fn leg_between(from: Waypoint, to: Waypoint, to_index: Int) -> Leg fails RouteError {
-  if to.time <= from.time { fail :time_not_later(to_index) }
+  require from.time < to.time
 
   (origin, destination) = (from.up(), to.up())
   axis = origin.cross(destination)

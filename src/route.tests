@@ -59,7 +59,12 @@ test "a route that can't be flown is refused" {
   expect Route([]) fails :too_few_waypoints
   expect Route([first]) fails :too_few_waypoints
   expect Route([second, first]) fails :time_not_later(1)
-  expect Route([first, second, second]) fails :time_not_later(2)
+  expect Route([
+    first,
+    second,
+    Waypoint { ..second, time: second.time - 1us },
+  ]) fails :time_not_later(2)
+  expect Route([first, second, first]) fails :time_not_later(2)
   expect Route([Waypoint { ..first, latitude: 90.1 }, second]) fails :bad_position(0)
   expect Route([
     first,

@@ -162,6 +162,35 @@ test "so does a flight that weaves along the edge of the polar night, over the d
   expect_to_match_the_model(waypoints)
 }
 
+// Adds waypoints that have to be skipped, anywhere on Earth: after each of the flight's own, and
+// before its last.
+fn with_repeated_times(waypoints: [Waypoint], seed: u32) -> List<Waypoint> {
+  var rng = random.new(seed), plan = List<Waypoint>()
+  for at, point in waypoints {
+    extras = List.filled_by(rng.below(4), _ => Waypoint {
+      time: point.time,
+      latitude: rng.float() * 180.0 - 90.0,
+      longitude: rng.float() * 360.0,
+      altitude: rng.float() * 14_000.0,
+    })
+
+    plan += if at == waypoints.size - 1 { extras + [point] } else { [point] + extras }
+  }
+
+  plan
+}
+
+test "a plan with repeated times answers as if its skipped waypoints were left out" (seed: u32) {
+  waypoints = any_flight(seed)
+  (route, padded) = (Route(waypoints), Route(with_repeated_times(waypoints, seed)))
+  expect flightmap.sun_events(padded) == flightmap.sun_events(route)
+  for point in waypoints {
+    for offset in [-10m, -1us, 0s, 1us, 10m] {
+      expect padded.place_at(point.time + offset) == route.place_at(point.time + offset)
+    }
+  }
+}
+
 test "the aircraft is where the model puts it, all along every leg" (seed: u32) {
   waypoints = any_flight(seed)
   route = Route(waypoints)
