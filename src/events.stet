@@ -6,7 +6,7 @@
 part looks, proofs/sides, proofs/steps
 
 import ./globe { Place, Vector }
-import ./route { Leg, Route, Waypoint, are_flown_in_turn, are_joined }
+import ./route { Leg, Route, Waypoint, are_joined, unskipped }
 import ./sun
 
 pub type SunEventKind = sunrise | sunset
@@ -238,11 +238,13 @@ claim leftness(globe.up_at(0.0, 0.0), globe.up_at(0.0, 10.0), globe.up_at(90.0, 
 
 // A passenger who looks out of the side that they're told finds the sun there. The margin is for
 // rounding, when the sun is all but straight ahead or behind.
-pub proof fn sun_is_on_the_reported_side(waypoints: [Waypoint], at: Size, next: Size) {
-  require are_flown_in_turn(waypoints, at, next)
+pub proof fn sun_is_on_the_reported_side(waypoints: [Waypoint], at: Size) {
+  spec kept = unskipped(waypoints)
 
-  spec from = waypoints[at]
-  spec to = waypoints[next]
+  require at + 1 < kept.size
+
+  spec from = waypoints[kept[at]]
+  spec to = waypoints[kept[at + 1]]
 
   claim if Route.new(waypoints) returns flight and sun_events(flight) returns events {
     every event in events {
@@ -253,13 +255,12 @@ pub proof fn sun_is_on_the_reported_side(waypoints: [Waypoint], at: Size, next: 
   }
 
   if Route.new(waypoints) returns flight and sun_events(flight) returns events {
-    leg = flight.legs.first_where(each_leg => each_leg.joins(from, to)) else return
     prove every event in events {
       if from.time < event.time <= to.time and event.window is some(window) {
         is_on_side(window.side, from.up(), to.up(), sun.direction(event.time))
       }
     } by {
-      seen_on_its_side(event, leg, from, to)
+      seen_on_its_side(event, flight.legs[at], from, to)
     }
   }
 }

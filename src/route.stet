@@ -90,6 +90,22 @@ spec fn are_in_order(waypoints: [Waypoint]) -> Bool {
   every at in 1..waypoints.size { waypoints[at - 1].time <= waypoints[at].time }
 }
 
+spec fn has_a_flight(waypoints: [Waypoint]) -> Bool {
+  waypoints.size >= 2
+    and are_in_order(waypoints)
+    and waypoints[0].time < waypoints[waypoints.size - 1].time
+}
+
+proof fn times_are_in_order(waypoints: [Waypoint]) {
+  require are_in_order(waypoints)
+
+  claim every later in 0..waypoints.size {
+    every at in 0..later { waypoints[at].time <= waypoints[later].time }
+  }
+
+  if waypoints.size > 0 { times_are_in_order(waypoints[..waypoints.size - 1]) }
+}
+
 // Of the waypoints in a row that have one time, all but the first are skipped. At the arrival time,
 // all but the last are.
 spec fn is_skipped(waypoints: [Waypoint], at: Int) -> Bool {
@@ -102,23 +118,22 @@ spec fn is_skipped(waypoints: [Waypoint], at: Int) -> Bool {
   }
 }
 
-// The waypoints at these indexes are flown one after the other.
-internal spec fn are_flown_in_turn(waypoints: [Waypoint], from: Int, to: Int) -> Bool {
-  0 <= from < to < waypoints.size
-    and not is_skipped(waypoints, from)
-    and not is_skipped(waypoints, to)
-    and every at in from + 1..to { is_skipped(waypoints, at) }
+// The indexes of the waypoints that aren't skipped.
+internal spec fn unskipped(waypoints: [Waypoint]) -> [Int] {
+  range_list(0, waypoints.size).filter(at => not is_skipped(waypoints, at))
 }
 
 pub fn Route.new(waypoints: [Waypoint]) -> Route fails RouteError {
+  spec kept = unskipped(waypoints)
+
   // A route is refused only for a fault that it has, at the waypoint that's named.
   claim if fails problem {
     match problem {
       :too_few_waypoints => every point in waypoints { point.time == waypoints[0].time }
       :bad_position(at) => 0 <= at < waypoints.size and not is_position(waypoints[at])
       :time_not_later(at) => 0 < at < waypoints.size and waypoints[at].time < waypoints[at - 1].time
-      :opposite_side_of_earth(at) => any from in 0..at {
-        are_flown_in_turn(waypoints, from, at) and are_opposite(waypoints[from], waypoints[at])
+      :opposite_side_of_earth(at) => any i in 1..kept.size {
+        at == kept[i] and are_opposite(waypoints[kept[i - 1]], waypoints[at])
       }
       :too_long(at) => 0 < at < waypoints.size
         and waypoints[waypoints.size - 1].time - waypoints[0].time > 48h
@@ -133,19 +148,16 @@ pub fn Route.new(waypoints: [Waypoint]) -> Route fails RouteError {
   }
 
   claim if succeeds {
-    are_in_order(waypoints) and 0s < waypoints[waypoints.size - 1].time - waypoints[0].time <= 48h
+    has_a_flight(waypoints) and waypoints[waypoints.size - 1].time - waypoints[0].time <= 48h
   }
 
-  // The legs are joined in time, so these leave no room for any other.
   claim if succeeds {
-    every to in 0..waypoints.size {
-      every from in 0..to {
-        if are_flown_in_turn(waypoints, from, to) {
-          not are_opposite(waypoints[from], waypoints[to])
-            and any leg in result.legs { leg.joins(waypoints[from], waypoints[to]) }
-        }
-      }
-    }
+    every i in 1..kept.size { not are_opposite(waypoints[kept[i - 1]], waypoints[kept[i]]) }
+  }
+
+  claim if succeeds {
+    result.legs.size == kept.size - 1
+      and every i, leg in result.legs { leg.joins(waypoints[kept[i]], waypoints[kept[i + 1]]) }
   }
 
   claim if succeeds {
@@ -159,6 +171,7 @@ pub fn Route.new(waypoints: [Waypoint]) -> Route fails RouteError {
     if waypoints[at].time < waypoints[at - 1].time { fail :time_not_later(at) }
   }
 
+  proof times_are_in_order(waypoints)
   departure = waypoints[0].time
   if waypoints[waypoints.size - 1].time == departure { fail :too_few_waypoints }
   if waypoints.find_where(point => point.time - departure > longest_flight) is some(at) {
@@ -168,6 +181,12 @@ pub fn Route.new(waypoints: [Waypoint]) -> Route fails RouteError {
   flown = flown_indexes(waypoints)
   var legs = List<Leg>()
   for at in 1..flown.size {
+    invariant legs.size == at - 1
+    invariant every i, leg in legs { leg.joins(waypoints[flown[i]], waypoints[flown[i + 1]]) }
+    invariant every i in 1..at {
+      not are_opposite(waypoints[flown[i - 1]], waypoints[flown[i]])
+    }
+
     legs.push(leg_between(waypoints[flown[at - 1]], waypoints[flown[at]], flown[at]))
   }
 
@@ -197,11 +216,22 @@ pub fn Route.place_at(self, time: Moment) -> Place? {
 // Returns the indexes of the waypoints that are flown. Of those that share a time, that's the
 // first, or at the arrival the last, so that the flight still begins and ends at its airports.
 fn flown_indexes(waypoints: [Waypoint]) -> List<Int> {
-  require waypoints.size > 0
+  proved require has_a_flight(waypoints)
 
+  claim result == unskipped(waypoints)
+  claim result.size >= 2 and result[0] == 0 and result[result.size - 1] == waypoints.size - 1
+  claim every at in result { 0 <= at < waypoints.size }
+  claim every i in 1..result.size { waypoints[result[i - 1]].time < waypoints[result[i]].time }
+
+  proof times_are_in_order(waypoints)
   last = waypoints.size - 1
   var flown: List<Int> = [0]
   for at in 1..last {
+    invariant flown == range_list(0, at).filter(i => not is_skipped(waypoints, i))
+    invariant flown.size > 0 and flown[0] == 0
+    invariant every i in flown { 0 <= i < at and waypoints[i].time < waypoints[last].time }
+    invariant every i in 1..flown.size { waypoints[flown[i - 1]].time < waypoints[flown[i]].time }
+
     if waypoints[at - 1].time < waypoints[at].time < waypoints[last].time { flown.push(at) }
   }
 
