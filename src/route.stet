@@ -1,6 +1,8 @@
 // A planned route. From each waypoint to the next, the aircraft follows the shortest great circle
 // at a steady speed, and climbs or descends at a steady rate.
 
+part proofs/skipping
+
 import ./events { SunEvent }
 import ./globe { Latitude, Place, Vector }
 
@@ -90,20 +92,11 @@ spec fn are_in_order(waypoints: [Waypoint]) -> Bool {
   every at in 1..waypoints.size { waypoints[at - 1].time <= waypoints[at].time }
 }
 
+// The times are in order, and at least two of them are different.
 spec fn has_a_flight(waypoints: [Waypoint]) -> Bool {
   waypoints.size >= 2
     and are_in_order(waypoints)
     and waypoints[0].time < waypoints[waypoints.size - 1].time
-}
-
-proof fn times_are_in_order(waypoints: [Waypoint]) {
-  require are_in_order(waypoints)
-
-  claim every later in 0..waypoints.size {
-    every at in 0..later { waypoints[at].time <= waypoints[later].time }
-  }
-
-  if waypoints.size > 0 { times_are_in_order(waypoints[..waypoints.size - 1]) }
 }
 
 // Of the waypoints in a row that have one time, all but the first are skipped. At the arrival time,
@@ -121,6 +114,14 @@ spec fn is_skipped(waypoints: [Waypoint], at: Int) -> Bool {
 // The indexes of the waypoints that aren't skipped.
 internal spec fn unskipped(waypoints: [Waypoint]) -> [Int] {
   range_list(0, waypoints.size).filter(at => not is_skipped(waypoints, at))
+}
+
+spec fn has_no_fault(waypoints: [Waypoint]) -> Bool {
+  kept = unskipped(waypoints)
+  has_a_flight(waypoints)
+    and waypoints[waypoints.size - 1].time - waypoints[0].time <= 48h
+    and (every point in waypoints { is_position(point) })
+    and (every i in 1..kept.size { not are_opposite(waypoints[kept[i - 1]], waypoints[kept[i]]) })
 }
 
 pub fn Route.new(waypoints: [Waypoint]) -> Route fails RouteError {
@@ -142,18 +143,7 @@ pub fn Route.new(waypoints: [Waypoint]) -> Route fails RouteError {
     }
   }
 
-  // One that's accepted has no fault.
-  claim if succeeds {
-    every point in waypoints { is_position(point) }
-  }
-
-  claim if succeeds {
-    has_a_flight(waypoints) and waypoints[waypoints.size - 1].time - waypoints[0].time <= 48h
-  }
-
-  claim if succeeds {
-    every i in 1..kept.size { not are_opposite(waypoints[kept[i - 1]], waypoints[kept[i]]) }
-  }
+  claim succeeds == has_no_fault(waypoints)
 
   claim if succeeds {
     result.legs.size == kept.size - 1
@@ -191,6 +181,31 @@ pub fn Route.new(waypoints: [Waypoint]) -> Route fails RouteError {
   }
 
   Route { legs, known_events: events.search(legs) }
+}
+
+// A plan gives the very same route as it would without its skipped waypoints, and so the same
+// places, events and windows.
+pub proof fn skipping_is_leaving_out(plan: [Waypoint], shorter: [Waypoint]) {
+  require identical(shorter, unskipped(plan).map(at => plan[at]))
+
+  // Both are accepted or neither is, unless the plan has a bad position or is out of order.
+  claim if are_in_order(plan) and every point in plan { is_position(point) } {
+    has_no_fault(plan) == has_no_fault(shorter)
+  }
+
+  claim if Route.new(plan) returns route and Route.new(shorter) returns other {
+    identical(route, other)
+  }
+
+  if not are_in_order(plan) { return }
+  faults_are_kept(plan, shorter)
+  if Route.new(plan) returns route and Route.new(shorter) returns other {
+    prove every i in 0..route.legs.size { identical(route.legs[i], other.legs[i]) } by {
+      one_leg_joins(route.legs[i], other.legs[i], shorter[i], shorter[i + 1])
+    }
+
+    prove identical(route.legs, other.legs)
+  }
 }
 
 pub fn Route.departure(self) -> Moment { @legs[0].start }
