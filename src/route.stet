@@ -171,6 +171,7 @@ pub fn Route.new(waypoints: [Waypoint]) -> Route fails RouteError {
   flown = flown_indexes(waypoints)
   var legs = List<Leg>()
   for at in 1..flown.size {
+    // There's a leg for each pair of flown waypoints so far, and none of those is opposite.
     invariant legs.size == at - 1
     invariant every i, leg in legs { leg.joins(waypoints[flown[i]], waypoints[flown[i + 1]]) }
     invariant every i in 1..at {

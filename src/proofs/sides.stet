@@ -33,6 +33,8 @@ proof fn wing_tells_the_side(side: Side, from: Vector, to: Vector, toward: Vecto
   claim is_on_side(side, from, to, toward)
 
   if not (from.is_in_range() and to.is_in_range() and toward.is_in_range()) { return }
+
+  // The wing is the axis scaled to a unit vector, so the sun is on the same side of both.
   scaling_keeps_the_sign(axis, toward, 1.0 / axis.length(), leftness(from, to, toward))
 }
 

@@ -16,9 +16,6 @@ proof fn none_is_skipped(waypoints: [Waypoint]) {
   require every at in 1..waypoints.size { waypoints[at - 1].time < waypoints[at].time }
 
   claim unskipped(waypoints) == range_list(0, waypoints.size)
-
-  times_are_in_order(waypoints)
-  prove every at in 0..waypoints.size { not is_skipped(waypoints, at) }
 }
 
 proof fn unskipped_times_rise(waypoints: [Waypoint], count: Int) {
@@ -61,10 +58,7 @@ proof fn faults_are_kept(plan: [Waypoint], shorter: [Waypoint]) {
   unskipped_times_rise(plan, plan.size)
   none_is_skipped(shorter)
   times_are_in_order(plan)
-  if not has_a_flight(plan) {
-    prove shorter.size <= 1
-    return
-  }
+  if not has_a_flight(plan) { return }
 
   ends_are_unskipped(plan)
   prove has_a_flight(shorter)
@@ -72,12 +66,6 @@ proof fn faults_are_kept(plan: [Waypoint], shorter: [Waypoint]) {
   if has_no_fault(plan) {
     prove every i in 1..all.size { not are_opposite(shorter[all[i - 1]], shorter[all[i]]) } by {
       prove not are_opposite(plan[kept[i - 1]], plan[kept[i]])
-    }
-  }
-
-  if has_no_fault(shorter) {
-    prove every i in 1..kept.size { not are_opposite(plan[kept[i - 1]], plan[kept[i]]) } by {
-      prove not are_opposite(shorter[all[i - 1]], shorter[all[i]])
     }
   }
 }
