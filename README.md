@@ -46,7 +46,8 @@ great circle between them. A sunrise or sunset is when the sun's top edge crosse
 from the cabin. Its `window` has the side, left or right, and `degrees_from_nose`, which tells you if
 the sun is too far ahead or behind to see well. There's no window between two waypoints that are at
 one place, whether the aircraft is parked or holding. The solar model is good to about 0.01° from
-1950 to 2050.
+1950 to 2050. The light bends as it does at sea level, so at cruising height an almanac's time differs
+from ours, usually by a minute or two and sometimes by much more.
 
 **Waypoints may share a time,** as in a plan that's timed in whole minutes. The first of them is flown
 and the others are skipped, but at the arrival time the last is flown, so that the flight still begins
@@ -98,7 +99,17 @@ three of the proofs rest on a condition, which is only tested.
   `shade_into` then leaves the frame as it was. A new map has the pictures' size, and `Picture(…)`
   keeps the size and the pixels that it's given.
 
-**The sunrises and sunsets** of any route:
+**A route:**
+
+- It's accepted just when it has no fault, and so never lasts over 48 hours. A refusal names a fault
+  that it has, by its index in your list. For `too_long`, that's the first waypoint past the limit.
+- It has a leg from each waypoint that isn't skipped to the next, and no others.
+- A plan with repeated times gives the very same route as it would without its skipped waypoints.
+  If its times are in order and none of its positions is bad, both are accepted or neither is.
+- `place_at` gives a place from departure to arrival, and at no other time. It takes it from the leg
+  that's being flown then.
+
+**The sunrises and sunsets** of any route, where "waypoint" means one that's flown:
 
 - They alternate, across the date line or not. They're in order of time, and within the flight, and
   lead from the sun's state at departure to its state at arrival.
@@ -115,9 +126,6 @@ three of the proofs rest on a condition, which is only tested.
   rounding of straight ahead or behind. An exact tie is on the right, and there's no window only if
   the waypoints are at one place. *The condition* is that the unit vectors to the waypoints and the
   sun have no coordinate beyond 1.01.
-- A route is refused only for a fault that it has, at the waypoint that the error names.
-- `place_at` gives a place from departure to arrival, and at no other time. It takes it from the leg
-  that's being flown then.
 
 ## What's only tested
 
@@ -128,6 +136,7 @@ three of the proofs rest on a condition, which is only tested.
   of a finer model from 1950 to 2050. Nothing compares a sunrise at altitude with a published one.
 - The plain version puts day and night in the right places, and its twilight is warm and smooth. It
   shares the solar model and the table of twilight colors with the fast one.
+- A route that's too long is refused at once, even with dates at the ends of the clock.
 - The three conditions above hold for generated pixels, times and routes.
 - Built programs, with their real vector instructions, keep the map's rules at some 300 wide sizes
   and times, up to 3840 × 2160. Maps of nine sizes have the fingerprints that were taken before any
