@@ -4,9 +4,9 @@
 None.
 
 ## Rules that must always hold
-1. Where it's full daylight, the map is exactly the day picture.
-2. Where it's full night, the map is exactly the night picture.
-3. The fast shading is never more than one color level from the plain version.
+1. Where it's full daylight, the map is exactly the day picture's pixel, in every view too.
+2. Where it's full night, the map is exactly the night picture's pixel, in every view too.
+3. The fast shading is never more than one color level from the plain version, in every view too.
 4. Sunrises and sunsets alternate, in order of time, even across the date line.
 5. I'm told of every sunrise and sunset on my flight, except perhaps a pair that's under a second
    apart, and of none that doesn't happen.
@@ -14,13 +14,15 @@ None.
 7. A plan with repeated times tells me just what the same plan would without its skipped waypoints.
 8. A route is accepted only if it has no fault, and so never lasts over 48 hours. A refusal names a
    fault that it really has, by my own numbering.
+9. If I touch a pixel and mark its place, the marker lands on that pixel.
+10. The view of my whole flight has the aircraft on the screen from departure to arrival.
 
 ## Other rules that a user would notice
 - A pixel is shaded for the place at its center, by the light on the ground. From the cabin, a
   sunrise comes about a quarter of an hour earlier than the map shows it.
 - In twilight, alpha fades from the day picture's to the night picture's. A color that would be
   brighter than 255 stays at 255.
-- A picture with no pixels gives a map with no pixels.
+- Without a view, a picture with no pixels gives a map with no pixels.
 - Any finite longitude is accepted, so 190 is the same as -170. Longitudes that are returned are
   from -180 to 180.
 - A route is refused if a latitude is beyond a pole or a number isn't finite, even at a waypoint that
@@ -36,3 +38,14 @@ None.
   up at departure isn't reported as a sunrise.
 - A sun that's exactly ahead or behind is reported on the right.
 - An event right at a waypoint has the window of the leg that ends there.
+- A place on the border between two of a view's pixels is in the one to the right or below, give or
+  take rounding. At a span of 360°, the meridian that's on both edges may be at either.
+- A place within a billionth of a degree of the screen's edge is on the screen, so that rounding
+  can't lose one that's right on it.
+- In a view that's taller than the world, a place within half a pixel of a pole may be in a pixel
+  that's transparent, and has no place of its own.
+- A path that's exactly as tall as the screen at 360° is accepted, and one that's exactly 0.1° from a
+  pole gets a span of 360°.
+- If a view has several faults, the error may name any one of them. A screen of a bad size is
+  refused for that, and never for the flight's height.
+- A frame is the screen's size if it has as many pixels.
