@@ -9,6 +9,10 @@ import ./src/picture
 import ./src/route
 import ./src/shading
 import ./src/sun
+import ./src/views
+
+pub type Span = views.Span
+pub type ScreenSide = views.ScreenSide
 
 pub type Place = globe.Place
 pub type Latitude = globe.Latitude
@@ -25,6 +29,10 @@ pub type SunEvent = events.SunEvent
 pub type SunEventKind = events.SunEventKind
 pub type Window = events.Window
 pub type Side = events.Side
+
+pub type View = views.View
+pub type ViewError = views.ViewError
+pub type Pixel = views.Pixel
 
 pub data FlightMap { map: Picture, upcoming: List<SunEvent> }
 

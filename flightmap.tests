@@ -53,4 +53,8 @@ test "a failure's message says what's wrong, and where" {
   expect "{RouteError.too_long(6)}".starts_with("waypoint 6 is more than 48 hours after")
   expect "{PictureError.wrong_pixel_count(4, 2, 7)}" == "a picture of 4 by 2 can't have 7 pixels"
   expect "{PictureError.different_sizes}".ends_with("different sizes")
+  expect "{ViewError.bad_width(0)}" == "a view has to be from 1 to 16384 pixels wide, not 0"
+  expect "{ViewError.bad_height(-2)}" == "a view has to be from 1 to 16384 pixels tall, not -2"
+  expect "{ViewError.bad_span}" == "a view's span has to be from 0.1° to 360°"
+  expect "{ViewError.bad_center}".starts_with("the view's center is beyond a pole")
 }

@@ -10,6 +10,11 @@ pub type Longitude = F64 where -180.0 <= it <= 180.0
 
 pub data Place { latitude: Latitude, longitude: Longitude }
 
+// Brings degrees east into the range from -180 to 180, from up to a turn outside it.
+pub fn wrapped(east: F64) -> F64 {
+  if east > 180.0 { east - 360.0 } else if east < -180.0 { east + 360.0 } else { east }
+}
+
 // From the Earth's center, x points to 0°N 0°E, y to 0°N 90°E, and z to the North Pole.
 pub data Vector { x: F64, y: F64, z: F64 }
 

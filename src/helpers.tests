@@ -1,7 +1,9 @@
 import random
 import time
+import ./globe { Place }
 import ./picture { Picture }
 import ./route { Waypoint }
+import ./views { View }
 
 // Reads a time such as "2027-03-20 12:00".
 pub fn utc(text: Str) -> Moment {
@@ -16,4 +18,18 @@ pub fn noise(width: Size, height: Size, seed: Int) -> Picture {
 
 pub fn waypoint(time: Str, latitude: F64, longitude: F64, altitude: F64 = 0.0) -> Waypoint {
   Waypoint { time: utc(time), latitude, longitude, altitude }
+}
+
+pub fn is_at(place: Place?, latitude: F64, longitude: F64, tolerance: F64 = 1e-9) -> Bool {
+  found = place else return false
+  found.latitude.is_near(latitude, tolerance) and found.longitude.is_near(longitude, tolerance)
+}
+
+// Returns a view of anywhere, which is often at a pole, on the date line or at a limit of the zoom.
+pub fn any_view(width: Int, height: Int, seed: Int) -> View {
+  var rng = random.new(seed)
+  latitude = [-90.0, 90.0, rng.float() * 180.0 - 90.0][min(rng.below(8), 2)]
+  longitude = [-180.0, 180.0, rng.float() * 720.0 - 360.0][min(rng.below(8), 2)]
+  span = [0.1, 360.0, 0.1 + rng.float(), 0.1 + rng.float() * 359.9][min(rng.below(6), 3)]
+  View(width, height, latitude, longitude, span)
 }
