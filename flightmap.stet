@@ -9,10 +9,8 @@ import ./src/picture
 import ./src/route
 import ./src/shading
 import ./src/sun
+import ./src/view_shading
 import ./src/views
-
-pub type Span = views.Span
-pub type ScreenSide = views.ScreenSide
 
 pub type Place = globe.Place
 pub type Latitude = globe.Latitude
@@ -33,6 +31,8 @@ pub type Side = events.Side
 pub type View = views.View
 pub type ViewError = views.ViewError
 pub type Pixel = views.Pixel
+pub type ScreenSide = views.ScreenSide
+pub type Span = views.Span
 
 pub data FlightMap { map: Picture, upcoming: List<SunEvent> }
 
@@ -74,6 +74,34 @@ pub fn shade_into(edit frame: [u32], day: Picture, night: Picture, time: Moment)
   claim if succeeds { shading.is_map(frame, day, night, time) } else { frame == old frame }
 
   shading.shade_into(edit frame, day, night, time)
+}
+
+// Like `render`, but the map is what a view shows. The events needn't be on the screen.
+pub fn render_view(
+  day: Picture,
+  night: Picture,
+  now: Moment,
+  planned: Route,
+  view: View,
+) -> FlightMap fails PictureError {
+  map = shade_view(day, night, now, view)
+  FlightMap { map, upcoming: events.upcoming(sun_events(planned), now) }
+}
+
+// Returns what a view shows at the given time. The two pictures have to be the same size, and not
+// empty, but they needn't be the screen's size.
+pub fn shade_view(day: Picture, night: Picture, time: Moment, view: View) -> Picture
+    fails PictureError {
+  var pixels = List.filled(view.width * view.height, u32(0))
+  shade_view_into(edit pixels, day, night, time, view)
+  Picture { width: view.width, height: view.height, pixels }
+}
+
+// Like `shade_view`, but draws over a frame that you already have, which is faster. The frame has
+// to have as many pixels as the screen. A failure leaves it as it was.
+pub fn shade_view_into(edit frame: [u32], day: Picture, night: Picture, time: Moment, view: View)
+    fails PictureError {
+  view_shading.shade_into(edit frame, day, night, time, view)
 }
 
 // Returns the sunrises and sunsets of the whole flight, in order.

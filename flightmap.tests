@@ -44,6 +44,18 @@ test "a kept frame gets the same map as a new one, or is left alone" {
   expect frame == shade(day, night, time).pixels
 }
 
+test "a view's map comes with the events that are still ahead, on the screen or not" {
+  (day, night, flight) = (noise(40, 20, 1), noise(40, 20, 2), tokyo_to_san_francisco())
+  (europe, all) = (View(30, 10, 50.0, 10.0, 40.0), sun_events(flight))
+  expect all.all(event => europe.pixel_of(event.place) is none)
+
+  (now, passed) = each((all[0].time, 0), (all[0].time + 1s, 1), (flight.arrival(), 2))
+  shown = render_view(day, night, now, flight, europe)
+  expect shown.map == shade_view(day, night, now, europe)
+  expect shown.upcoming == all[passed..]
+  expect render_view(day, noise(20, 40, 2), now, flight, europe) fails :different_sizes
+}
+
 test "a failure's message says what's wrong, and where" {
   expect "{RouteError.too_few_waypoints}"
     == "a route needs at least two waypoints with different times"
@@ -53,6 +65,7 @@ test "a failure's message says what's wrong, and where" {
   expect "{RouteError.too_long(6)}".starts_with("waypoint 6 is more than 48 hours after")
   expect "{PictureError.wrong_pixel_count(4, 2, 7)}" == "a picture of 4 by 2 can't have 7 pixels"
   expect "{PictureError.different_sizes}".ends_with("different sizes")
+  expect "{PictureError.empty}".ends_with("pictures that have no pixels")
   expect "{ViewError.bad_width(0)}" == "a view has to be from 1 to 16384 pixels wide, not 0"
   expect "{ViewError.bad_height(-2)}" == "a view has to be from 1 to 16384 pixels tall, not -2"
   expect "{ViewError.bad_span}" == "a view's span has to be from 0.1° to 360°"

@@ -5,7 +5,10 @@
 pub data Picture { width: Size, height: Size, pixels: List<u32> }
   where pixels.size == width * height
 
-pub type PictureError = wrong_pixel_count(width: Int, height: Int, count: Int) | different_sizes
+pub type PictureError =
+  | wrong_pixel_count(width: Int, height: Int, count: Int)
+  | different_sizes
+  | empty
 
 PictureError is Shown {
   fn text(self) -> Text {
@@ -14,6 +17,7 @@ PictureError is Shown {
         "a picture of {width} by {height} can't have {count} pixels"
       }
       :different_sizes => "the day and night pictures have different sizes"
+      :empty => "a view can't be shaded from pictures that have no pixels"
     }
   }
 }
@@ -42,4 +46,18 @@ pub fn Picture.latitude_of(self, row: Int) -> F64 { 90.0 - 180.0 * (F64(row) + 0
 // Returns the longitude at the center of a column of pixels.
 pub fn Picture.longitude_of(self, column: Size) -> F64 {
   360.0 * (F64(column) + 0.5) / F64(@width) - 180.0
+}
+
+// Returns the row that holds a latitude. The South Pole is in the last.
+internal fn Picture.row_at(self, latitude: F64) -> Size {
+  require @height > 0
+
+  ((90.0 - latitude) / 180.0 * F64(@height)).to_int_clamped(0, @height - 1)
+}
+
+// Returns the column that holds a longitude. 180° east is in the last.
+internal fn Picture.column_at(self, longitude: F64) -> Size {
+  require @width > 0
+
+  ((longitude + 180.0) / 360.0 * F64(@width)).to_int_clamped(0, @width - 1)
 }

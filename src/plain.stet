@@ -4,6 +4,7 @@ import ./globe { Place }
 import ./picture { Picture }
 import ./sun
 import ./twilight { stops }
+import ./views { Pixel, View }
 
 // The two pictures have to be the same size.
 pub fn shade(day: Picture, night: Picture, time: Moment) -> List<u32> {
@@ -30,6 +31,29 @@ pub fn place_of(at: Size, width: Size, height: Size) -> Place {
     latitude: 90.0 - 180.0 * (F64(at / width) + 0.5) / F64(height),
     longitude: 360.0 * (F64(at % width) + 0.5) / F64(width) - 180.0,
   }
+}
+
+// The two pictures have to be the same size, and not empty.
+pub fn shade_view(day: Picture, night: Picture, time: Moment, view: View) -> List<u32> {
+  require day.width == night.width, day.height == night.height, day.width > 0, day.height > 0
+
+  overhead = sun.direction(time).place()
+  List.filled_by(view.width * view.height, at => {
+    place =
+      view.place_of(Pixel { column: at % view.width, row: at / view.width }) else return u32(0)
+    source = index_of(place, day.width, day.height)
+    blend(day.pixels[source], night.pixels[source], sine_of_height(place, overhead))
+  })
+}
+
+// Returns the index of the picture's pixel that holds a place. It has to round just as the fast
+// code does, or at a border the two could take different pixels.
+pub fn index_of(place: Place, width: Size, height: Size) -> Int {
+  require width > 0, height > 0
+
+  row = ((90.0 - place.latitude) / 180.0 * F64(height)).to_int_clamped(0, height - 1)
+  column = ((place.longitude + 180.0) / 360.0 * F64(width)).to_int_clamped(0, width - 1)
+  row * width + column
 }
 
 pub fn sine_of_height(place: Place, overhead: Place) -> F64 {

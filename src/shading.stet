@@ -103,8 +103,7 @@ pub fn shade_into(edit frame: [u32], day: Picture, night: Picture, time: Moment)
 
   overhead = sun.direction(time).place()
   cosines = column_cosines(day, overhead)
-  strip_rows = lanes * least_strip_size.ceil_div(lanes * width)
-  frame.parallel_chunks(strip_rows * width, (start, edit strip) => {
+  frame.parallel_chunks(strip_rows(width) * width, (start, edit strip) => {
     shade_strip(edit strip, start, day, night, cosines, overhead)
   })
 
@@ -112,6 +111,10 @@ pub fn shade_into(edit frame: [u32], day: Picture, night: Picture, time: Moment)
   prove every at in 0..frame.size { keeps_the_rules_at(frame[at], day, night, at, overhead) } by {
     shaded_pixel_keeps_the_rules(frame[at], day, night, at, overhead)
   }
+}
+
+internal inline fn strip_rows(width: Size) -> Int {
+  lanes * least_strip_size.ceil_div(lanes * width)
 }
 
 // Draws a strip of whole rows, which begins at the map's pixel `start`.
@@ -151,10 +154,14 @@ fn shade_strip(
 }
 
 inline fn row_light(map: Picture, row: Int, overhead: Place) -> RowLight {
-  (latitude, declination) = (map.latitude_of(row).to_radians(), overhead.latitude.to_radians())
+  light_at(map.latitude_of(row), overhead)
+}
+
+internal inline fn light_at(latitude: F64, overhead: Place) -> RowLight {
+  (north, declination) = (latitude.to_radians(), overhead.latitude.to_radians())
   RowLight {
-    offset: F32(latitude.sin() * declination.sin()),
-    swing: F32(latitude.cos() * declination.cos()),
+    offset: F32(north.sin() * declination.sin()),
+    swing: F32(north.cos() * declination.cos()),
   }
 }
 
@@ -171,9 +178,13 @@ simd fn row_lights(map: Picture, top: Size, overhead: Place) -> RowLights {
   RowLights { offsets, swings }
 }
 
-// Returns the cosine of the angle between a column's longitude and the sun's.
 inline fn column_cosine(map: Picture, column: Size, overhead: Place) -> F32 {
-  F32((map.longitude_of(column) - overhead.longitude).to_radians().cos())
+  cosine_at(map.longitude_of(column), overhead)
+}
+
+// Returns the cosine of the angle between a longitude and the sun's.
+internal inline fn cosine_at(longitude: F64, overhead: Place) -> F32 {
+  F32((longitude - overhead.longitude).to_radians().cos())
 }
 
 simd fn column_cosines(map: Picture, overhead: Place) -> List<F32> {
