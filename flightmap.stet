@@ -4,6 +4,7 @@
 pub module
 
 import ./src/events
+import ./src/framing
 import ./src/globe
 import ./src/picture
 import ./src/route
@@ -102,6 +103,12 @@ pub fn shade_view(day: Picture, night: Picture, time: Moment, view: View) -> Pic
 pub fn shade_view_into(edit frame: [u32], day: Picture, night: Picture, time: Moment, view: View)
     fails PictureError {
   view_shading.shade_into(edit frame, day, night, time, view)
+}
+
+// Returns the view of a whole flight, on a screen of the given size. It's centered on the path
+// that's flown, which takes at most 80% of the width and the height if the span's limits allow.
+pub fn flight_view(planned: Route, width: Int, height: Int) -> View fails ViewError {
+  framing.flight_view(planned, width, height)
 }
 
 // Returns the sunrises and sunsets of the whole flight, in order.

@@ -70,4 +70,5 @@ test "a failure's message says what's wrong, and where" {
   expect "{ViewError.bad_height(-2)}" == "a view has to be from 1 to 16384 pixels tall, not -2"
   expect "{ViewError.bad_span}" == "a view's span has to be from 0.1° to 360°"
   expect "{ViewError.bad_center}".starts_with("the view's center is beyond a pole")
+  expect "{ViewError.flight_too_tall}".starts_with("the flight's path is taller than the screen")
 }

@@ -7,7 +7,7 @@ const longest_side = 16_384
 
 // A place that's this many degrees past an edge is still on the screen, or rounding could lose one
 // that's right on it, such as the pole. The smallest pixel is 6,000 times as wide.
-internal const edge_tolerance = 1e-9
+const edge_tolerance = 1e-9
 
 pub type ScreenSide = Int where 1 <= it <= longest_side
 
@@ -26,7 +26,7 @@ pub type View {
 
 View is Equal
 
-pub type ViewError = bad_width(Int) | bad_height(Int) | bad_span | bad_center
+pub type ViewError = bad_width(Int) | bad_height(Int) | bad_span | bad_center | flight_too_tall
 
 ViewError is Shown {
   fn text(self) -> Text {
@@ -35,6 +35,7 @@ ViewError is Shown {
       :bad_height(height) => "a view has to be from 1 to {longest_side} pixels tall, not {height}"
       :bad_span => "a view's span has to be from 0.1° to 360°"
       :bad_center => "the view's center is beyond a pole, or has a number that isn't finite"
+      :flight_too_tall => "the flight's path is taller than the screen, even at a span of 360°"
     }
   }
 }
