@@ -1,7 +1,7 @@
 // Shows a flight from Tokyo to San Francisco. It prints the sunrises and sunsets that are still to
-// come, and saves the map as a BMP file.
+// come, and saves a map of the whole flight as a BMP file.
 
-import flightmap { Picture, Route, SunEvent, Waypoint }
+import flightmap { Picture, Route, SunEvent, View, Waypoint }
 import io
 import time
 import ./sketch
@@ -24,31 +24,30 @@ fn announcement(event: SunEvent, now: Moment) -> Text {
   "{when}, on the {window.side.name}, {window.degrees_from_nose.to_fixed(0)}° from the nose"
 }
 
-fn draw_dot(edit map: Picture, place: flightmap.Place, radius: Int, color: u32) {
-  degrees = 360.0 / F64(map.width)
+// Draws as much of a dot as is on the screen, if its center is.
+fn draw_dot(edit map: Picture, view: View, place: flightmap.Place, radius: Int, color: u32) {
+  center = view.pixel_of(place) else return
   for y in -radius..=radius {
     for x in -radius..=radius {
       if x * x + y * y > radius * radius + radius / 2 { continue }
-      at = sketch.pixel_at(
-        map,
-        place.latitude + F64(y) * degrees,
-        place.longitude + F64(x) * degrees,
-      )
-      map.pixels[at] = color
+      (column, row) = (center.column + x, center.row + y)
+      if 0 <= column < map.width and 0 <= row < map.height {
+        map.pixels[row * map.width + column] = color
+      }
     }
   }
 }
 
-fn draw_flight(edit map: Picture, route: Route, events: [SunEvent], now: Moment) {
+fn draw_flight(edit map: Picture, view: View, route: Route, events: [SunEvent], now: Moment) {
   var moment = route.departure()
   while route.place_at(moment) is some(place) {
-    draw_dot(edit map, place, 1, 0xff_dc_e6_f0)
+    draw_dot(edit map, view, place, 1, 0xff_dc_e6_f0)
     moment += 8m
   }
 
-  for event in events { draw_dot(edit map, event.place, 4, 0xff_ff_a0_30) }
-  if route.place_at(now) is some(place) { draw_dot(edit map, place, 5, 0xff_ff_ff_ff) }
-  draw_dot(edit map, flightmap.sun_place(now), 10, 0xff_ff_e0_60)
+  for event in events { draw_dot(edit map, view, event.place, 4, 0xff_ff_a0_30) }
+  if route.place_at(now) is some(place) { draw_dot(edit map, view, place, 5, 0xff_ff_ff_ff) }
+  draw_dot(edit map, view, flightmap.sun_place(now), 10, 0xff_ff_e0_60)
 }
 
 fn bmp(map: Picture) -> List<u8> {
@@ -83,10 +82,11 @@ fn main() -> u8 {
 
   (day, night) = sketch.world(1440, 720)
   route = plan()
-  var view = flightmap.render(day, night, now, route)
-  for event in view.upcoming { Console.print(announcement(event, now)) }
+  view = flightmap.flight_view(route, 1280, 720)
+  var shown = flightmap.render_view(day, night, now, route, view)
+  for event in shown.upcoming { Console.print(announcement(event, now)) }
 
-  draw_flight(edit view.map, route, view.upcoming, now)
-  io.save("{args[0]}", bmp(view.map))
+  draw_flight(edit shown.map, view, route, shown.upcoming, now)
+  io.save("{args[0]}", bmp(shown.map))
   0
 }

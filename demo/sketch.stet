@@ -54,7 +54,7 @@ pub fn world(width: Size, height: Size) -> (Picture, Picture) {
 }
 
 // Returns the index of the pixel that holds a place.
-pub fn pixel_at(map: Picture, latitude: F64, longitude: F64) -> Int {
+fn pixel_at(map: Picture, latitude: F64, longitude: F64) -> Int {
   row = ((90.0 - latitude) / 180.0 * F64(map.height)).to_int_clamped(0, map.height - 1)
   across = (longitude + 180.0).floor_mod(360.0) / 360.0
   row * map.width + (across * F64(map.width)).to_int_clamped(0, map.width - 1)
