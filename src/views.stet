@@ -1,6 +1,8 @@
 // The part of the world that a screen shows. North is up, and a pixel covers as many degrees down
 // as it does across.
 
+part proofs/touches
+
 import ./globe { Latitude, Longitude, Place }
 
 const longest_side = 16_384
@@ -44,6 +46,24 @@ ViewError is Shown {
 // until its edge is there, and one that's taller than the world is centered on the equator.
 pub fn View.new(width: Int, height: Int, latitude: F64, longitude: F64, span: F64) -> View
     fails ViewError {
+  spec is_center = -90.0 <= latitude <= 90.0 and longitude.is_finite()
+
+  claim succeeds
+    == (1 <= width <= 16_384 and 1 <= height <= 16_384 and 0.1 <= span <= 360.0 and is_center)
+  claim if fails problem {
+    match problem {
+      :bad_width(given) => given == width and not (1 <= width <= 16_384)
+      :bad_height(given) => given == height and not (1 <= height <= 16_384)
+      :bad_span => not (0.1 <= span <= 360.0)
+      :bad_center => not is_center
+      :flight_too_tall => false
+    }
+  }
+
+  claim if succeeds {
+    result.width == width and result.height == height and result.span == span
+  }
+
   if ScreenSide.of(width) is none { fail :bad_width(width) }
   if ScreenSide.of(height) is none { fail :bad_height(height) }
   if Span.of(span) is none { fail :bad_span }
@@ -60,6 +80,10 @@ pub fn View.new(width: Int, height: Int, latitude: F64, longitude: F64, span: F6
 
 // Returns the place at a pixel's center, or none if that's off the screen or beyond a pole.
 pub fn View.place_of(self, pixel: Pixel) -> Place? {
+  spec is_on_screen = 0 <= pixel.column < @width and 0 <= pixel.row < @height
+
+  claim (result is not none) == (is_on_screen and -90.0 <= @latitude_of(pixel.row) <= 90.0)
+
   if not (0 <= pixel.column < @width and 0 <= pixel.row < @height) { return none }
   latitude = try Latitude.of(@latitude_of(pixel.row))
   Place { latitude, longitude: @longitude_of(pixel.column) }
@@ -71,6 +95,31 @@ pub fn View.pixel_of(self, place: Place) -> Pixel? {
   column = try @index_at(globe.wrapped(place.longitude - @center.longitude), @width)
   row = try @index_at(@center.latitude - place.latitude, @height)
   Pixel { column, row }
+}
+
+// If I touch a pixel and mark its place, the marker lands on that pixel.
+pub proof fn marker_lands_on_the_touch(view: View, pixel: Pixel) {
+  claim if view.place_of(pixel) is some(place) { view.pixel_of(place) == pixel }
+
+  if not (0 <= pixel.column < view.width and 0 <= pixel.row < view.height) { return }
+  (east, south) = (view.offset_of(pixel.column, view.width), view.offset_of(pixel.row, view.height))
+  column_is_within_half_a_turn(view, pixel.column)
+  wrapping_is_undone(view.center.longitude, east)
+  offset_is_found(
+    view,
+    pixel.column,
+    view.width,
+    globe.wrapped(view.longitude_of(pixel.column) - view.center.longitude),
+  )
+  if -90.0 <= view.latitude_of(pixel.row) <= 90.0 {
+    prove south.abs() <= 181.0
+    offset_is_found(
+      view,
+      pixel.row,
+      view.height,
+      view.center.latitude - view.latitude_of(pixel.row),
+    )
+  }
 }
 
 // Returns the latitude at the center of a row, which may be beyond a pole.
