@@ -85,6 +85,24 @@ pub fn render_view(
   planned: Route,
   view: View,
 ) -> FlightMap fails PictureError {
+  claim succeeds == view_shading.are_usable(day, night)
+  claim if fails problem {
+    problem == view_shading.problem_with(view.width * view.height, day, night, view)
+  }
+
+  claim if succeeds {
+    result.map.width == view.width and result.map.height == view.height
+  }
+
+  claim if succeeds {
+    view_shading.is_map(result.map.pixels, day, night, now, view)
+  }
+
+  claim if succeeds { events.alternates(result.upcoming) }
+  claim if succeeds {
+    identical(result.upcoming, sun_events(planned).filter(event => event.time >= now))
+  }
+
   map = shade_view(day, night, now, view)
   FlightMap { map, upcoming: events.upcoming(sun_events(planned), now) }
 }
@@ -93,6 +111,14 @@ pub fn render_view(
 // empty, but they needn't be the screen's size.
 pub fn shade_view(day: Picture, night: Picture, time: Moment, view: View) -> Picture
     fails PictureError {
+  claim succeeds == view_shading.are_usable(day, night)
+  claim if fails problem {
+    problem == view_shading.problem_with(view.width * view.height, day, night, view)
+  }
+
+  claim if succeeds { result.width == view.width and result.height == view.height }
+  claim if succeeds { view_shading.is_map(result.pixels, day, night, time, view) }
+
   var pixels = List.filled(view.width * view.height, u32(0))
   shade_view_into(edit pixels, day, night, time, view)
   Picture { width: view.width, height: view.height, pixels }
@@ -102,6 +128,17 @@ pub fn shade_view(day: Picture, night: Picture, time: Moment, view: View) -> Pic
 // to have as many pixels as the screen. A failure leaves it as it was.
 pub fn shade_view_into(edit frame: [u32], day: Picture, night: Picture, time: Moment, view: View)
     fails PictureError {
+  claim succeeds == (view_shading.are_usable(day, night) and frame.size == view.width * view.height)
+  claim if fails problem {
+    problem == view_shading.problem_with(frame.size, day, night, view)
+  }
+
+  claim if succeeds {
+    view_shading.is_map(frame, day, night, time, view)
+  } else {
+    frame == old frame
+  }
+
   view_shading.shade_into(edit frame, day, night, time, view)
 }
 

@@ -51,6 +51,8 @@ pub fn shade_view(day: Picture, night: Picture, time: Moment, view: View) -> Lis
 pub fn index_of(place: Place, width: Size, height: Size) -> Int {
   require width > 0, height > 0
 
+  claim 0 <= result < width * height
+
   row = ((90.0 - place.latitude) / 180.0 * F64(height)).to_int_clamped(0, height - 1)
   column = ((place.longitude + 180.0) / 360.0 * F64(width)).to_int_clamped(0, width - 1)
   row * width + column

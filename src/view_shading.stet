@@ -1,19 +1,75 @@
 // Shades a view with SIMD. For each row of the screen, it gathers the pictures' pixels that the row
 // shows, and shades them just as it would a row of the whole map.
 
+part proofs/screens
+
+import ./blend { is_shaded }
 import ./globe { Latitude, Place }
 import ./picture { Picture, PictureError }
+import ./plain
 import ./rows { shade_row }
-import ./shading { cosine_at, light_at }
+import ./shading { cosine_at, have_one_size, light_at }
 import ./sun
-import ./views { View }
+import ./views { Pixel, View }
 
 // For each column of the screen, the pictures' column that it shows, and its `cosine_at`.
 data Columns { sources: List<Size>, cosines: List<F32> }
 
+pub spec fn are_usable(day: Picture, night: Picture) -> Bool {
+  have_one_size(day, night) and day.width > 0 and day.height > 0
+}
+
+// What a caller is told when the pictures can't be used, or the frame isn't the screen's size.
+pub spec fn problem_with(
+  frame_size: Int,
+  day: Picture,
+  night: Picture,
+  view: View,
+) -> PictureError {
+  if not have_one_size(day, night) { return :different_sizes }
+  if not are_usable(day, night) { return :empty }
+  :wrong_pixel_count(view.width, view.height, frame_size)
+}
+
+// Each pixel is exact in full daylight and full night, and within one level of the plain version.
+// One that has no place is transparent black.
+pub spec fn is_map(pixels: [u32], day: Picture, night: Picture, time: Moment, view: View) -> Bool {
+  overhead = sun.direction(time).place()
+  pixels.size == view.width * view.height and every at in 0..pixels.size {
+    keeps_the_rules_at(pixels[at], day, night, view, at, overhead)
+  }
+}
+
+// The view says where the pixel is. The plain version says which of the pictures' pixels hold that
+// place, and how high the sun is there.
+spec fn keeps_the_rules_at(
+  pixel: u32,
+  day: Picture,
+  night: Picture,
+  view: View,
+  at: Int,
+  overhead: Place,
+) -> Bool {
+  opaque
+
+  if not (are_usable(day, night) and 0 <= at < view.width * view.height) { return false }
+  if view.place_of(Pixel { column: at % view.width, row: at / view.width }) returns found {
+    place = found else return pixel == 0
+    source = plain.index_of(place, day.width, day.height)
+    if plain.has_sines_in_range(place, overhead) {
+      exact = plain.sine_of_height(place, overhead)
+      blend.keeps_the_rules(pixel, day.pixels[source], night.pixels[source], exact)
+    }
+  }
+}
+
 // Draws the view over every pixel of `frame`, which has to have as many as the screen.
 pub fn shade_into(edit frame: [u32], day: Picture, night: Picture, time: Moment, view: View)
     fails PictureError {
+  claim succeeds == (are_usable(day, night) and frame.size == view.width * view.height)
+  claim if fails problem { problem == problem_with(frame.size, day, night, view) }
+  claim if succeeds { is_map(frame, day, night, time, view) } else { frame == old frame }
+
   (width, height) = (view.width, view.height)
   if night.width != day.width or night.height != day.height { fail :different_sizes }
   if day.pixels.is_empty() { fail :empty }
@@ -40,12 +96,27 @@ fn shade_strip(
   columns: Columns,
   overhead: Place,
 ) {
-  require start % view.width == 0
+  require start % view.width == 0, start + strip.size <= view.width * view.height
+  proved require are_usable(day, night), columns.fit(day, view, overhead)
+
+  claim every x in 0..strip.size {
+    keeps_the_rules_at(strip[x], day, night, view, start + x, overhead)
+  }
 
   width = view.width
   var day_row = List.filled(width, u32(0)), night_row = List.filled(width, u32(0))
   var done: Size = 0, row = start / width, gathered: Size? = none
   while done < strip.size {
+    invariant start + done == row * width and done <= strip.size
+    invariant every x in 0..done {
+      keeps_the_rules_at(strip[x], day, night, view, start + x, overhead)
+    }
+
+    invariant if gathered is some(last) {
+      is_gathered(day_row, day, last, columns.sources)
+        and is_gathered(night_row, night, last, columns.sources)
+    }
+
     if Latitude.of(view.latitude_of(row)) is some(latitude) {
       // When it's zoomed in, several rows show the same row of the pictures.
       source = day.row_at(latitude)
@@ -57,8 +128,18 @@ fn shade_strip(
 
       light = light_at(latitude, overhead)
       shade_row(edit strip[done..done + width], day_row, night_row, columns.cosines, light)
+      prove every x in 0..width {
+        keeps_the_rules_at(strip[done + x], day, night, view, row * width + x, overhead)
+      } by {
+        shaded_pixel_keeps_the_rules(strip[done + x], day, night, view, x, row, overhead)
+      }
     } else {
       strip[done..done + width].fill(0)
+      prove every x in 0..width {
+        keeps_the_rules_at(0, day, night, view, row * width + x, overhead)
+      } by {
+        blank_pixel_keeps_the_rules(day, night, view, x, row, overhead)
+      }
     }
 
     (done, row) = (done + width, row + 1)
@@ -69,6 +150,23 @@ fn shade_strip(
 fn gather(edit out: [u32], map: Picture, row: Size, columns: [Size]) {
   require columns.size == out.size
 
+  claim is_gathered(out, map, row, columns)
+
   pixels = map.pixels[row * map.width..(row + 1) * map.width]
   for x in 0..out.size { out[x] = pixels[columns[x]] }
+}
+
+spec fn is_gathered(pixels: [u32], map: Picture, row: Int, columns: [Size]) -> Bool {
+  pixels.size == columns.size and every x in 0..pixels.size {
+    at = row * map.width + columns[x]
+    0 <= at < map.pixels.size and pixels[x] == map.pixels[at]
+  }
+}
+
+spec fn Columns.fit(self, map: Picture, view: View, overhead: Place) -> Bool {
+  (map.width > 0 and @sources.size == view.width and @cosines.size == view.width)
+    and (every x in 0..view.width { @sources[x] == map.column_at(view.longitude_of(x)) })
+    and (every x in 0..view.width {
+      identical(@cosines[x], cosine_at(view.longitude_of(x), overhead))
+    })
 }

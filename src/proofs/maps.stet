@@ -43,15 +43,25 @@ proof fn shaded_pixel_keeps_the_rules(
 
   if plain.place_of(at, day.width, day.height) returns place
       and plain.has_sines_in_range(place, overhead) {
-    (north, tilt) = (place.latitude.to_radians(), overhead.latitude.to_radians())
-    hour_angle = (place.longitude - overhead.longitude).to_radians()
-    sines_are_near(north.sin(), tilt.sin(), north.cos(), tilt.cos(), hour_angle.cos())
-
+    sine_is_near_at(place, overhead)
     sine =
       row_light(day, at / day.width, overhead).sine(column_cosine(day, at % day.width, overhead))
     exact = plain.sine_of_height(place, overhead)
     blend.pixel_keeps_the_rules(day.pixels[at], night.pixels[at], sine, exact)
   }
+}
+
+pub proof fn sine_is_near_at(place: Place, overhead: Place) {
+  require plain.has_sines_in_range(place, overhead)
+
+  claim blend.is_near_sine(
+    light_at(place.latitude, overhead).sine(cosine_at(place.longitude, overhead)),
+    plain.sine_of_height(place, overhead),
+  )
+
+  (north, tilt) = (place.latitude.to_radians(), overhead.latitude.to_radians())
+  hour_angle = (place.longitude - overhead.longitude).to_radians()
+  sines_are_near(north.sin(), tilt.sin(), north.cos(), tilt.cos(), hour_angle.cos())
 }
 
 proof fn sines_are_near(a: F64, b: F64, c: F64, d: F64, e: F64) {
