@@ -1,8 +1,10 @@
 // Finds the view that shows a whole flight.
 
-import ./globe { Latitude, Place }
+part proofs/extents
+
+import ./globe { Latitude, Longitude, Place }
 import ./route { Leg, Route }
-import ./views { View, ViewError }
+import ./views { ScreenSide, Span, View, ViewError }
 
 // The most of the screen's width or height that the path takes, unless even 360° is too little.
 const path_share = 0.8
@@ -18,27 +20,46 @@ const rounding = 1e-11
 
 // The latitudes and longitudes that a path reaches. The longitudes carry on past the date line, so
 // a path from 170 eastward to -170 has 170 and 190.
-data Extent { south: Latitude, north: Latitude, west: F64, east: F64 }
+pub data Extent { south: Latitude, north: Latitude, west: F64, east: F64 }
 
 pub fn flight_view(planned: Route, width: Int, height: Int) -> View fails ViewError {
-  extent = extent_of(planned.legs)
-  (across, down) = (extent.east - extent.west, extent.north - extent.south)
-  widest = View(width, height, 0.0, 0.0, 360.0)
-  if down > widest.degrees_in(F64(height)) + rounding { fail :flight_too_tall }
+  extent_of(planned).view(width, height)
+}
 
-  is_polar = max(extent.north, -extent.south) >= polar_latitude - rounding
-  needed = max(across, down * F64(width) / F64(height)) / path_share
-  span = if is_polar { 360.0 } else { needed.clamp(least_span, 360.0) }
-  View(width, height, (extent.south + extent.north) / 2.0, (extent.west + extent.east) / 2.0, span)
+fn Extent.view(self, width: Int, height: Int) -> View fails ViewError {
+  widest = View(width, height, 0.0, 0.0, 360.0)
+  if @north - @south > widest.degrees_in(F64(height)) + rounding { fail :flight_too_tall }
+
+  middle = globe.wrapped((@west + @east) / 2.0)
+  View(width, height, (@south + @north) / 2.0, middle, @span(width, height))
+}
+
+fn Extent.span(self, width: ScreenSide, height: ScreenSide) -> F64 {
+  if @is_polar() { return 360.0 }
+  fitting = max(@east - @west, (@north - @south) * F64(width) / F64(height))
+  (fitting / path_share).clamp(least_span, 360.0)
+}
+
+fn Extent.is_polar(self) -> Bool { max(@north, -@south) >= polar_latitude - rounding }
+
+// The view of a whole flight has all of the flight's extent on the screen.
+pub proof fn flight_is_on_the_screen(planned: Route, width: Int, height: Int, place: Place) {
+  claim if extent_of(planned) returns extent and flight_view(planned, width, height) returns view {
+    if extent.holds(place) { view.pixel_of(place) is not none }
+  }
+
+  if extent_of(planned) returns extent and extent.holds(place) {
+    extent_is_on_the_screen(extent, width, height, place)
+  }
 }
 
 // Unless a leg goes over a pole, it heads east or west all the way, for under 180°. So its ends are
 // enough to give its longitudes.
-fn extent_of(legs: [Leg]) -> Extent {
-  Place { latitude, longitude } = legs[0].origin.place()
+pub fn extent_of(planned: Route) -> Extent {
+  Place { latitude, longitude } = planned.legs[0].origin.place()
   var extent = Extent { south: latitude, north: latitude, west: longitude, east: longitude }
   var east = longitude
-  for leg in legs {
+  for leg in planned.legs {
     for time in [leg.start, leg.end] {
       place = leg.up_at(time).place()
       east = place.longitude + 360.0 * ((east - place.longitude) / 360.0).round()
@@ -67,3 +88,17 @@ fn bulge_of(leg: Leg) -> Latitude? {
   tilt = 90.0 - leg.origin.cross(first).place().latitude.abs()
   if first.z > 0.0 { tilt } else { -tilt }
 }
+
+// Whether a place is in an extent, give or take rounding. The aircraft is always in its flight's,
+// but the prover can't follow a great circle, so the claim that it's on the screen has this as its
+// condition.
+pub fn Extent.holds(self, place: Place) -> Bool {
+  east = place.longitude
+  is_in_range = -1e20 <= @west <= 180.0 and -180.0 <= @east <= 1e20
+  is_in_band = @reaches(east) or @reaches(east - 360.0) or @reaches(east + 360.0)
+  is_in_range
+    and @south - rounding <= place.latitude <= @north + rounding
+    and (is_in_band or @is_polar())
+}
+
+fn Extent.reaches(self, east: F64) -> Bool { @west - 1e-6 <= east <= @east + 1e-6 }

@@ -3,6 +3,7 @@
 
 import flightmap { Latitude, Place, Route, ScreenSide, View, Waypoint, flight_view }
 import random
+import ../src/framing
 import ../src/helpers { is_at, utc, waypoint }
 
 // Returns a route through some latitudes and longitudes, with an hour for each leg.
@@ -19,11 +20,17 @@ fn path_of(route: Route, step: Duration) -> List<Place> {
   })
 }
 
-// Returns the flight's view, once it has seen the aircraft stay on the screen.
+// Returns the flight's view, once it has seen the aircraft stay on the screen, and in the
+// extent that the proof of that takes as its condition.
 fn framed(route: Route, width: Int = 1920, height: Int = 1080) -> View {
   view = flight_view(route, width, height)
   expect view.width == width and view.height == height
-  for place in path_of(route, 30s) { expect view.pixel_of(place) is not none }
+  extent = framing.extent_of(route)
+  for place in path_of(route, 30s) {
+    expect view.pixel_of(place) is not none
+    expect extent.holds(place)
+  }
+
   view
 }
 
