@@ -83,6 +83,24 @@ test "a marker lands on the pixel that was touched" (
   }
 }
 
+test "a view slides just as far as it has to" (
+  width: ScreenSide,
+  height: ScreenSide,
+  latitude: Latitude,
+  span: Span,
+) {
+  view = View(width, height, latitude, 0.0, span)
+  down = span / F64(width) * F64(height) / 2.0
+  if down > 90.0 {
+    expect is_at(view.center, 0.0, 0.0)
+    return
+  }
+
+  past_pole = max(latitude.abs() + down - 90.0, 0.0)
+  expect is_at(view.center, latitude - past_pole.copysign(latitude), 0.0)
+  expect view.touch(0, 0) is not none and view.touch(width - 1, height - 1) is not none
+}
+
 test "the screen's edges are on it, and what's just past them isn't" (
   width: ScreenSide,
   height: ScreenSide,
