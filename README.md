@@ -20,8 +20,8 @@ fn main() {
     Waypoint { time: takeoff + 9h, latitude: 38.6, longitude: -125.0, altitude: 11_000.0 },
   ])
 
-  view = flightmap.render(day, night, takeoff + 1h, route)  // Show view.map.pixels on the screen.
-  for event in view.upcoming {
+  world = flightmap.render(day, night, takeoff + 1h, route)  // Show world.map.pixels on the screen.
+  for event in world.upcoming {
     side = if event.window is some(window) { ", on the {window.side.name}" } else { "" }
     Console.print("{event.kind.name} at {event.time}{side}")
   }
@@ -35,6 +35,11 @@ fn main() {
 | `shade_into(edit frame, day, night, time)` | Draws the map over pixels that you already have. |
 | `sun_events(route)` | Returns the whole flight's sunrises and sunsets. |
 | `sun_place(time)`, `route.place_at(time)` | Say where to draw the sun and the aircraft. |
+| `View(width, height, latitude, longitude, span)` | Makes a view, for panning and zooming. |
+| `flight_view(route, width, height)` | Returns the view of a whole flight. |
+| `render_view`, `shade_view`, `shade_view_into` | Are like the first three, with a view as the last argument. |
+| `view.pixel_of(place)` | Returns the `Pixel` for a marker, or none if it's off the screen. The edges count as on it. |
+| `view.place_of(Pixel { column, row })` | Returns the place of a touch, or none if it's off the screen or beyond a pole. |
 
 **Pictures** show the whole world with evenly spaced latitudes and longitudes (equirectangular),
 north at the top and the date line at the sides. Pixels are `0xAARRGGBB`, row by row. The two have to
@@ -58,7 +63,50 @@ different times, and a waypoint that's earlier than the one before it is refused
 **The longest flight** is 48 hours. A route that lasts any longer is refused with `too_long`, which
 names the first waypoint that's more than 48 hours after the departure.
 
+## Panning and zooming
+
+This frames the whole flight, or follows the aircraft, and marks where the aircraft is.
+
+```stet
+fn screen(day: Picture, night: Picture, route: Route, now: Moment, follows: Bool) -> Picture {
+  aircraft = route.place_at(now)  // This is none before the departure and after the arrival.
+  view = if follows and aircraft is some(place) {
+    flightmap.View(1280, 720, place.latitude, place.longitude, 20.0)
+  } else {
+    flightmap.flight_view(route, 1280, 720)
+  }
+
+  var map = flightmap.shade_view(day, night, now, view)
+  if aircraft is some(place) and view.pixel_of(place) is some(pixel) {
+    map.pixels[pixel.row * map.width + pixel.column] = 0xff_ff_ff_ff  // Draw your own marker here.
+  }
+
+  map
+}
+```
+
+**A view** has a screen of 1 to 16,384 pixels a side, a center, and a span of 0.1° to 360° of
+longitude across the screen. Anything else is refused with a `ViewError`. North is up, a pixel covers
+as many degrees down as across, and the date line leaves no seam. A view that would pass a pole slides
+until its edge is there. One that's taller than the world is centered on the equator, and is
+transparent black beyond the poles. `view.span` is its span, and `view.center` its center after sliding.
+
+**Each pixel of a view** takes the day and night pixels that hold the place at its center, and blends
+them by the sun's height at that place, so zoomed twilight stays smooth. The pictures needn't be the
+screen's size, but they can't be empty. A kept frame has to be the screen's size.
+
+**Small lights can drop out** when the pictures are finer than the screen, since there's no smoothing.
+They may also flicker as the view moves. For a wide view, pass coarser pictures.
+
+**The view of a whole flight** is centered on the path that's flown, with its bulges. It has the least
+span at which the path takes at most 80% of the width and the height, but never under 5° or over 360°.
+A path that comes within 0.1° of a pole, or covers every longitude, gets 360°. One that's taller than
+the screen even then is refused with `flight_too_tall`, which can only happen on a screen that's more
+than twice as wide as it's tall.
+
 ## Demo and speed
+
+The demo draws a flight over the Pacific in one piece, at 1280 × 720.
 
     stet build demo/main.stet -o tmp/demo
     tmp/demo tmp/map.bmp                        # an hour out of Tokyo
@@ -67,6 +115,7 @@ names the first waypoint that's more than 48 hours after the departure.
     stet build bench/timelapse.stet -o tmp/timelapse   # whole flights, frame by frame
     stet build bench/main.stet -o tmp/bench            # one map, beside the plain version
     stet build bench/unusual.stet -o tmp/unusual       # tiny and oddly shaped inputs
+    stet build bench/views.stet -o tmp/views           # views, at several zooms
 
 These are the mean times of a frame in the time-lapse, with its sunrises and sunsets, on an AMD EPYC
 with AVX-512. With only AVX2, they're about half as long again.
@@ -82,10 +131,27 @@ The shading uses all the cores that the program may, which `STET_CORES` limits, 
 same on any number. Besides the map, it allocates only 4 bytes for each column. Make a `Route` once
 and keep it, since it finds its sunrises and sunsets when it's made.
 
+These are the mean times of a view, from pictures of 4096 × 2048. They're from a slower machine, an
+Intel Xeon with AVX-512, on which the first row above is 0.36 ms and 0.26 ms.
+
+| Screen | Span | Cores | `shade_view` | `shade_view_into` | The plain version |
+|-|-:|-:|-:|-:|-:|
+| 1920 × 1080 | 5° | 4 | 0.4 ms | 0.2 ms | |
+| 1920 × 1080 | 120° | 4 | 0.8 ms | 0.6 ms | |
+| 1920 × 1080 | 360° | 4 | 1.0 ms | 0.7 ms | |
+| 1920 × 1080 | 120° | 1 | 2.3 ms | 1.7 ms | 75 ms |
+| 3840 × 2160 | 120° | 4 | 1.9 ms | 1.4 ms | |
+| 3840 × 2160 | 120° | 1 | 8.7 ms | 7 ms | 305 ms |
+
+A view reads at most one pixel of each picture for each pixel of the screen, however large they are.
+But those reads are slower when they're far apart: from pictures of 16,384 × 8,192, the third row
+takes about 3.5 ms. Besides the map, it allocates 12 bytes for each column of the screen, and 8 more
+on each core. `flight_view` takes about 0.2 µs for each leg.
+
 ## What's proved
 
 These are proved of the public calls, whenever they return. The prover can't follow trigonometry, so
-three of the proofs rest on a condition, which is only tested.
+four of the proofs rest on a condition, which is only tested.
 
 **The map** of `render`, `shade` and `shade_into`, at any size and time:
 
@@ -98,6 +164,21 @@ three of the proofs rest on a condition, which is only tested.
 - A call fails when the sizes don't match, and only then, with the error for that mismatch.
   `shade_into` then leaves the frame as it was. A new map has the pictures' size, and `Picture(…)`
   keeps the size and the pixels that it's given.
+
+**A view:**
+
+- The map of `render_view`, `shade_view` and `shade_view_into` is exactly the day picture's pixel in
+  full daylight and the night picture's in full night, and within one level of the plain blend. It has
+  the same condition as above. The plain version says which of the pictures' pixels that is. A pixel
+  that has no place is transparent black.
+- Those calls fail when the pictures are empty or the sizes don't match, and only then, with the
+  error for that. A kept frame is then left as it was. `render_view` gives the same events as `render`.
+- If you touch a pixel and mark its place, the marker lands on that pixel. Every pixel on the screen
+  has a place, unless its center is beyond a pole.
+- A view is refused just when its size, span or center is out of range, for a fault that it has.
+- The view of a whole flight has every place in the flight's extent on the screen, even after sliding
+  or across the date line. The extent is the range of latitudes and longitudes that was found for the
+  path. So the aircraft is on the screen, on *the condition* that it stays in that extent.
 
 **A route:**
 
@@ -137,11 +218,16 @@ three of the proofs rest on a condition, which is only tested.
 - The plain version puts day and night in the right places, and its twilight is warm and smooth. It
   shares the solar model and the table of twilight colors with the fast one.
 - A route that's too long is refused at once, even with dates at the ends of the clock.
-- The three conditions above hold for generated pixels, times and routes.
+- The four conditions above hold for generated pixels, times and routes.
+- Where a view's pixels are on the Earth, how far it slides, where its edges are, and which of the
+  pictures' pixels holds a place. The claims share that arithmetic with the code.
+- A flight's view has the right center and span, and is refused only if the path is too tall.
+  Generated flights are compared with a model that follows the aircraft in small steps.
 - Built programs, with their real vector instructions, keep the map's rules at some 300 wide sizes
-  and times, up to 3840 × 2160. Maps of nine sizes have the fingerprints that were taken before any
-  tuning, with `STET_CORES` at 1, 2, 3 and 16, and without AVX-512. None of this has been run on ARM.
-- The demo prints and draws what it should, and the example above runs in a project of its own.
+  and times, up to 3840 × 2160, and in as many views. Whole maps of nine sizes have the fingerprints
+  that were taken before any tuning, with `STET_CORES` at 1, 2, 3 and 16, and without AVX-512. None of
+  this has been run on ARM.
+- The demo prints and draws what it should, and the examples above run in a project of their own.
 - Generated pictures, times and routes cause no panic.
 
 ## What's checked at run time

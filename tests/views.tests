@@ -90,6 +90,7 @@ fn expect_to_keep_the_rules(view: View, picture_width: Size, picture_height: Siz
     expect center.latitude.is_near(place.latitude, 90.0 / F64(day.height) + 1e-12)
     expect center.longitude.is_near(place.longitude, 180.0 / F64(day.width) + 1e-12)
 
+    expect plain.has_sines_in_range(place, sun.direction(time).place())  // The claims' condition.
     height = sun.height(globe.up_at(place.latitude, place.longitude), time)
     if height >= 6.0 { expect pixel == day.pixels[source] }
     if height <= -18.0 { expect pixel == night.pixels[source] }
