@@ -107,6 +107,7 @@ fn shade_strip(
   var day_row = List.filled(width, u32(0)), night_row = List.filled(width, u32(0))
   var done: Size = 0, row = start / width, gathered: Size? = none
   while done < strip.size {
+    // The rows so far are right, and the buffers still hold the row that was gathered last.
     invariant start + done == row * width and done <= strip.size
     invariant every x in 0..done {
       keeps_the_rules_at(strip[x], day, night, view, start + x, overhead)

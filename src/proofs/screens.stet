@@ -64,8 +64,6 @@ proof fn blank_pixel_keeps_the_rules(
   require not (-90.0 <= view.latitude_of(row) <= 90.0)
 
   claim keeps_the_rules_at(0, day, night, view, row * view.width + column, overhead)
-
-  index_is_undone(view, column, row)
 }
 
 proof fn index_is_undone(view: View, column: Size, row: Size) {
