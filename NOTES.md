@@ -1,7 +1,9 @@
 # Notes
 
 ## Open questions about the spec
-None.
+- May a new arrival time make a flight last over 48 hours? The ticket gives only two reasons to refuse
+  one, and says that no speed is too slow, but it doesn't lift rule 8. So the rule is kept, and such
+  an arrival is refused for a third reason, `too_long`.
 
 ## Rules that must always hold
 1. Where it's full daylight, the map is exactly the day picture's pixel, in every view too.
@@ -16,6 +18,10 @@ None.
    fault that it really has, by my own numbering.
 9. If I touch a pixel and mark its place, the marker lands on that pixel.
 10. The view of my whole flight has the aircraft on the screen from departure to arrival.
+11. A new arrival time never makes the aircraft jump. At every time up to now, it's within a meter of
+    where it was.
+12. With a new arrival time, the flight still leaves when it did, and lands at the same airport at
+    exactly the time that I gave.
 
 ## Other rules that a user would notice
 - A pixel is shaded for the place at its center, by the light on the ground. From the cabin, a
@@ -32,6 +38,8 @@ None.
 - A route with fewer than two different times is refused for having too few waypoints.
 - If a route has several faults, the error may name any one of them.
 - A route that's too long is refused at once, however far off its dates are.
+- Once the flight has landed, a new arrival is refused for that, whatever else is wrong with it.
+- A new arrival's `now` may be earlier than the last one's. It applies to the route as it stands.
 - Waypoints that are within about 6 mm of each other are at one place.
 - The horizon is at sea level, with no mountains or clouds. Below sea level it doesn't dip.
 - An event's time is within a second after the model's sun crosses the horizon. A sun that's already
