@@ -183,7 +183,7 @@ fn safe_step(leg: Leg, time: Moment, clearance: F64) -> Duration {
   }
 
   allowance = clearance.abs() / 2.0
-  speed = sun_speed + leg.arc.to_degrees() / (leg.end - leg.start).float_seconds()
+  speed = sun_speed + leg.ground_speed()
   dip = horizon_dip(leg.altitude_at(time))
 
   var seconds = (allowance / speed).to_int() else panic("the clearance is a finite angle")

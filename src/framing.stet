@@ -60,8 +60,9 @@ pub fn extent_of(planned: Route) -> Extent {
   var extent = Extent { south: latitude, north: latitude, west: longitude, east: longitude }
   var east = longitude
   for leg in planned.legs {
-    for time in [leg.start, leg.end] {
-      place = leg.up_at(time).place()
+    if leg.start_progress > 0.0 { continue }  // Its first piece has covered the whole way.
+    for progress in [0.0, 1.0] {
+      place = leg.up_after(progress).place()
       east = place.longitude + 360.0 * ((east - place.longitude) / 360.0).round()
       extent.include(place.latitude, east)
     }
@@ -80,7 +81,7 @@ fn Extent.include(edit self, latitude: Latitude, east: F64) {
 // Returns the latitude at which a leg turns from northward to southward or back, if it does.
 fn bulge_of(leg: Leg) -> Latitude? {
   left = try leg.left
-  (first, last) = (left.cross(leg.origin), left.cross(leg.up_at(leg.end)))  // The headings.
+  (first, last) = (left.cross(leg.origin), left.cross(leg.up_after(1.0)))  // The headings.
   if (first.z > 0.0) == (last.z > 0.0) { return none }
 
   // A great circle gets as far from the equator as its axis is from the Earth's. On a leg of nearly

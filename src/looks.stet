@@ -73,7 +73,8 @@ fn moves_smoothly(leg: Leg, span: Span) -> Bool {
   last = sky_at(leg, span.last)
   (0.0 <= leg.arc <= 4.0 and first.is_in_range() and middle.is_in_range() and last.is_in_range())
     and (middle.height - first.height).abs()
-      <= (turning_speed + ground_speed(leg)) * (span.middle - span.first).float_seconds() + rounding
+      <= (turning_speed + leg.ground_speed()) * (span.middle - span.first).float_seconds()
+        + rounding
     and (middle.dip - first.dip).abs() <= (last.dip - first.dip).abs() + rounding
 }
 
@@ -81,9 +82,6 @@ fn moves_smoothly(leg: Leg, span: Span) -> Bool {
 fn meet_smoothly(leg: Leg, next: Leg) -> Bool {
   (clearance_at(leg, next.start) - clearance_at(next, next.start)).abs() <= rounding
 }
-
-// In degrees a second.
-fn ground_speed(leg: Leg) -> F64 { leg.arc.to_degrees() / (leg.end - leg.start).float_seconds() }
 
 data Sky { height: F64, dip: F64 }
 

@@ -43,7 +43,12 @@ const longest_flight = 48h
 // Waypoints that are this close, in radians, are the same place. It's about 6 mm.
 const same_place = 1e-9
 
-// The flight from one waypoint to the next.
+// How far the aircraft is along the way from one waypoint to the next.
+type Progress = F64 where 0.0 <= it <= 1.0
+
+// The flight from one waypoint to the next, or a piece of it that has a speed of its own. The
+// origin, the arc and the altitudes are always those of the whole way, so cutting a leg can't move
+// the path.
 internal data Leg {
   start: Moment,
   end: Moment,
@@ -54,6 +59,8 @@ internal data Leg {
   left: Vector?,
   start_altitude: F64,
   end_altitude: F64,
+  start_progress: Progress = 0.0,
+  end_progress: Progress = 1.0,
 } where start < end
 
 // A map asks for the same sunrises and sunsets in every frame, so a route finds them when it's
@@ -74,6 +81,7 @@ internal spec fn are_joined(legs: [Leg]) -> Bool {
 internal spec fn Leg.joins(self, from: Waypoint, to: Waypoint) -> Bool {
   axis = from.up().cross(to.up())
   (@start == from.time and @end == to.time)
+    and identical((@start_progress, @end_progress), (0.0, 1.0))
     and identical((@start_altitude, @end_altitude), (from.altitude, to.altitude))
     and identical((@origin, @arc), (from.up(), from.up().angle_to(to.up())))
     and (@left is not none) == (axis.length() > 1e-9)
@@ -282,15 +290,24 @@ fn leg_between(from: Waypoint, to: Waypoint, to_index: Int) -> Leg fails RouteEr
   }
 }
 
-// Returns the part of the leg that has been flown, from 0 to 1.
+// Returns the part of the way between the waypoints that has been flown, from 0 to 1.
 internal fn Leg.progress(self, time: Moment) -> F64 {
-  (time - @start).float_seconds() / (@end - @start).float_seconds()
+  share = (time - @start).float_seconds() / (@end - @start).float_seconds()
+  if share == 1.0 { return @end_progress }  // The sum below could be rounded past it.
+  @start_progress + (@end_progress - @start_progress) * share
+}
+
+// In degrees a second.
+internal fn Leg.ground_speed(self) -> F64 {
+  (@arc * (@end_progress - @start_progress).abs()).to_degrees() / (@end - @start).float_seconds()
 }
 
 // Returns the unit vector that points to the aircraft.
-internal fn Leg.up_at(self, time: Moment) -> Vector {
+internal fn Leg.up_at(self, time: Moment) -> Vector { @up_after(@progress(time)) }
+
+internal fn Leg.up_after(self, progress: F64) -> Vector {
   left = @left else return @origin
-  angle = @arc * @progress(time)
+  angle = @arc * progress
   @origin.times(angle.cos()).plus(left.cross(@origin).times(angle.sin()))
 }
 

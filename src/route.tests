@@ -53,6 +53,18 @@ test "a climb is steady" {
   expect route.legs[0].altitude_at(utc("2027-01-07 10:05")) == 2500.0
 }
 
+test "a piece of a leg flies just its own part of the way" {
+  route =
+    Route([waypoint("2027-01-07 10:00", 0.0, 0.0), waypoint("2027-01-07 10:20", 0.0, 24.0, 8000.0)])
+
+  piece = Leg { ..route.legs[0], start_progress: 0.5, end_progress: 0.75 }
+  (elapsed, longitude, altitude) =
+    each((0m, 12.0, 4000.0), (10m, 15.0, 5000.0), (20m, 18.0, 6000.0))
+  expect piece.up_at(piece.start + elapsed).place().longitude.is_near(longitude, 1e-9)
+  expect piece.altitude_at(piece.start + elapsed) == altitude
+  expect piece.ground_speed().is_near(6.0 / 1200.0, 1e-12)
+}
+
 test "a route that can't be flown is refused" {
   first = waypoint("2027-01-07 10:00", 10.0, 20.0)
   second = waypoint("2027-01-07 12:00", 15.0, 25.0)

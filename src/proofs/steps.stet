@@ -102,7 +102,7 @@ proof fn long_step_is_steady(leg: Leg, from: Moment, clearance: F64, seconds: In
   spec to = min(from + seconds * 1s, leg.end)
 
   require is_on_track(leg, from, clearance)
-  require (allowance / (sun_speed + ground_speed(leg))).to_int() is some(most)
+  require (allowance / (sun_speed + leg.ground_speed())).to_int() is some(most)
     and 1 < seconds <= most
   require (sky_at(leg, to).dip - sky_at(leg, from).dip).abs() <= allowance
 
@@ -115,13 +115,13 @@ proof fn long_step_is_steady(leg: Leg, from: Moment, clearance: F64, seconds: In
     prove moves_smoothly(leg, Span { first: from, middle: time, last: to })
     clearance_is_in_range(first, clearance)
     speed_is_in_range(leg.arc, leg.end - leg.start)
-    step_uses_its_allowance(allowance, ground_speed(leg), seconds, time - from)
+    step_uses_its_allowance(allowance, leg.ground_speed(), seconds, time - from)
     sign_is_kept(
       first,
       middle,
       sky_at(leg, to).dip,
       clearance,
-      (turning_speed + ground_speed(leg)) * (time - from).float_seconds(),
+      (turning_speed + leg.ground_speed()) * (time - from).float_seconds(),
     )
   }
 }
