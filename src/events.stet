@@ -98,7 +98,7 @@ pub fn sun_events(route: Route) -> List<SunEvent> {
 // Follows the flight from its departure to its arrival.
 internal fn search(legs: [Leg]) -> List<SunEvent> {
   require legs.size > 0
-  proved require are_joined(legs)
+  proved require are_joined(legs), legs[legs.size - 1].is_seen_to_end()
 
   spec departs_in_sun = clearance_at(legs[0], legs[0].start) > 0.0
 
@@ -112,7 +112,7 @@ internal fn search(legs: [Leg]) -> List<SunEvent> {
   var clearance = clearance_at(legs[0], time)
   for at, leg in legs {
     invariant time == if at == 0 { legs[0].start } else { legs[at - 1].end }
-    invariant identical(clearance, clearance_at(legs[max(at - 1, 0)], time))
+    invariant identical(clearance, clearance_seen(legs, max(at - 1, 0), time))
     invariant match_looks_before(events, legs, time)
     invariant every event in events { legs[0].start < event.time <= time }
     invariant if events.first() is some(first) { (first.kind == :sunset) == departs_in_sun }
@@ -130,7 +130,8 @@ internal fn search(legs: [Leg]) -> List<SunEvent> {
       spec (before, from) = (events, time)
       proof stays_on_track(legs, at, time)
       was_up = clearance > 0.0
-      time = min(time + safe_step(leg, time, clearance), leg.end)
+      step = if is_look_stale(legs, at, time) { 1s } else { safe_step(leg, time, clearance) }
+      time = min(time + step, leg.end)
       clearance = clearance_at(leg, time)
       is_up = clearance > 0.0
       if is_up != was_up {
@@ -143,6 +144,14 @@ internal fn search(legs: [Leg]) -> List<SunEvent> {
 
   proof no_looks_left(events, legs)
   events
+}
+
+// The look at a leg's start may be from a little before the aircraft gets there. No speed is too
+// fast, so that look says nothing about the sun on this leg.
+fn is_look_stale(legs: [Leg], at: Int, time: Moment) -> Bool {
+  require 0 <= at < legs.size
+
+  at > 0 and time == legs[at].start and not legs[at - 1].is_seen_to_end()
 }
 
 // Returns the sunrises and sunsets from the given time on.

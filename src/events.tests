@@ -136,6 +136,21 @@ test "a sun that's exactly ahead or behind is on the right, and one just left of
   expect window.side == side and window.degrees_from_nose.is_near(degrees, 1e-6)
 }
 
+// The first leg goes from midnight to just before dawn. A step that's safe at midnight would go
+// hours past the sunrise.
+test "a sunrise is found on time after a leg that takes under a microsecond" {
+  dash = Route([waypoint("2027-03-20 06:00", 0.0, -90.0), waypoint("2027-03-20 07:00", 0.0, 0.0)])
+  parked = standing(0.0, 0.0, "2027-03-20 06:00", "2027-03-20 12:00")
+  lag = each(u32(0), u32(999_999))
+  legs = [
+    Leg { ..dash.legs[0], end: dash.departure(), end_lag: lag },
+    Leg { ..parked.legs[0], start_lag: lag },
+  ]
+
+  expect kinds(search(legs)) == [:sunrise]
+  expect search(legs) == sun_events(parked)
+}
+
 test "a flight at either end of the clock has its events" {
   start = each(
     Moment.epoch() - Duration.from_ms(1 << 60),

@@ -31,12 +31,12 @@ spec fn has_event_at(events: [SunEvent], time: Moment) -> Bool {
   any event in events { event.time == time }
 }
 
-// A look at a waypoint belongs to the leg that ends there.
+// A look at a waypoint belongs to the leg that ends there, or to the first if several end at once.
 spec fn clearance_seen(legs: [Leg], at: Int, time: Moment) -> F64 {
   require 0 <= at < legs.size
 
   if at > 0 and time == legs[at].start {
-    clearance_at(legs[at - 1], time)
+    clearance_seen(legs, at - 1, time)
   } else {
     clearance_at(legs[at], time)
   }
@@ -47,8 +47,12 @@ spec fn clearance_seen(legs: [Leg], at: Int, time: Moment) -> F64 {
 spec fn is_smooth(legs: [Leg]) -> Bool {
   opaque
 
-  (every leg in legs { is_smooth_leg(leg) })
-    and (every at in 1..legs.size { meet_smoothly(legs[at - 1], legs[at]) })
+  (every leg in legs {
+    if leg.start < leg.end { is_smooth_leg(leg) }
+  })
+    and (every at in 1..legs.size {
+      if legs[at - 1].is_seen_to_end() { meet_smoothly(legs[at - 1], legs[at]) }
+    })
 }
 
 spec fn is_smooth_leg(leg: Leg) -> Bool {

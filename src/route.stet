@@ -46,6 +46,9 @@ const same_place = 1e-9
 // How far the aircraft is along the way from one waypoint to the next.
 type Progress = F64 where 0.0 <= it <= 1.0
 
+// The part of a time that's too fine for a Moment, which counts microseconds.
+type Picoseconds = u32 where it < 1_000_000
+
 // The flight from one waypoint to the next, or a piece of it that has a speed of its own. The
 // origin, the arc and the altitudes are always those of the whole way, so cutting a leg can't move
 // the path.
@@ -61,26 +64,33 @@ internal data Leg {
   end_altitude: F64,
   start_progress: Progress = 0.0,
   end_progress: Progress = 1.0,
-} where start < end
+  // How long after `start` and `end` the leg really starts and ends. So one that's squeezed into
+  // less than a microsecond keeps its share of the time, and can be stretched again.
+  start_lag: Picoseconds = 0,
+  end_lag: Picoseconds = 0,
+} where start < end or (start == end and start_lag <= end_lag)
 
 // A map asks for the same sunrises and sunsets in every frame, so a route finds them when it's
 // made.
 pub type Route { internal readonly legs: List<Leg>, internal readonly known_events: List<SunEvent> }
   where legs.size > 0
   claim are_joined(@legs)
+  claim @legs[0].start_lag == 0 and @legs[@legs.size - 1].is_seen_to_end()
   claim @legs[@legs.size - 1].end - @legs[0].start <= 48h
   claim identical(@known_events, events.search(@legs))
   claim events.fit_flight(@known_events, @legs)
 
 // Each leg starts when the one before it ends.
 internal spec fn are_joined(legs: [Leg]) -> Bool {
-  every i in 1..legs.size { legs[i].start == legs[i - 1].end }
+  every i in 1..legs.size {
+    legs[i].start == legs[i - 1].end and legs[i].start_lag == legs[i - 1].end_lag
+  }
 }
 
 // The leg is the flight from one waypoint to the other.
 internal spec fn Leg.joins(self, from: Waypoint, to: Waypoint) -> Bool {
   axis = from.up().cross(to.up())
-  (@start == from.time and @end == to.time)
+  (@start == from.time and @end == to.time and @start_lag == 0 and @end_lag == 0)
     and identical((@start_progress, @end_progress), (0.0, 1.0))
     and identical((@start_altitude, @end_altitude), (from.altitude, to.altitude))
     and identical((@origin, @arc), (from.up(), from.up().angle_to(to.up())))
@@ -290,16 +300,26 @@ fn leg_between(from: Waypoint, to: Waypoint, to_index: Int) -> Leg fails RouteEr
   }
 }
 
+// Whether there's a Moment at which this leg is being flown, and is right at its end.
+internal fn Leg.is_seen_to_end(self) -> Bool { @start < @end and @end_lag == 0 }
+
+internal fn Leg.seconds(self) -> F64 { @seconds_until(@end, @end_lag) }
+
+fn Leg.seconds_until(self, time: Moment, lag: Picoseconds) -> F64 {
+  (time - @start).float_seconds() + F64(Int(lag) - Int(@start_lag)) * 1e-12
+}
+
 // Returns the part of the way between the waypoints that has been flown, from 0 to 1.
 internal fn Leg.progress(self, time: Moment) -> F64 {
-  share = (time - @start).float_seconds() / (@end - @start).float_seconds()
+  if time == @start { return @start_progress }
+  share = @seconds_until(time, 0) / @seconds()
   if share == 1.0 { return @end_progress }  // The sum below could be rounded past it.
   @start_progress + (@end_progress - @start_progress) * share
 }
 
 // In degrees a second.
 internal fn Leg.ground_speed(self) -> F64 {
-  (@arc * (@end_progress - @start_progress).abs()).to_degrees() / (@end - @start).float_seconds()
+  (@arc * (@end_progress - @start_progress).abs()).to_degrees() / @seconds()
 }
 
 // Returns the unit vector that points to the aircraft.

@@ -65,6 +65,14 @@ test "a piece of a leg flies just its own part of the way" {
   expect piece.ground_speed().is_near(6.0 / 1200.0, 1e-12)
 }
 
+test "a leg may start and end between two microseconds" {
+  route = Route([waypoint("2027-01-07 10:00", 0.0, 0.0), waypoint("2027-01-07 11:00", 0.0, 9.0)])
+  start = route.departure()
+  leg = Leg { ..route.legs[0], start_lag: 750_000, end: start + 3us, end_lag: 250_000 }
+  (elapsed, progress) = each((0us, 0.0), (1us, 0.1), (2us, 0.5), (3us, 0.9))
+  expect leg.progress(start + elapsed).is_near(progress, 1e-12)
+}
+
 test "a route that can't be flown is refused" {
   first = waypoint("2027-01-07 10:00", 10.0, 20.0)
   second = waypoint("2027-01-07 12:00", 15.0, 25.0)

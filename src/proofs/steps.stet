@@ -39,9 +39,11 @@ proof fn no_looks_left(events: [SunEvent], legs: [Leg]) {
 proof fn stays_on_track(legs: [Leg], at: Int, time: Moment) {
   require 0 <= at < legs.size, legs[at].start <= time < legs[at].end
 
-  claim if is_smooth(legs) { is_on_track(legs[at], time, clearance_seen(legs, at, time)) }
+  claim if is_smooth(legs) and not is_look_stale(legs, at, time) {
+    is_on_track(legs[at], time, clearance_seen(legs, at, time))
+  }
 
-  if not is_smooth(legs) { return }
+  if not is_smooth(legs) or is_look_stale(legs, at, time) { return }
   prove is_smooth_leg(legs[at])
   if at > 0 and time == legs[at].start {
     prove meet_smoothly(legs[at - 1], legs[at])
