@@ -23,6 +23,7 @@ pub type PictureError = picture.PictureError
 pub type Waypoint = route.Waypoint
 pub type Route = route.Route
 pub type RouteError = route.RouteError
+pub type ArrivalError = route.ArrivalError
 
 pub type SunEvent = events.SunEvent
 pub type SunEventKind = events.SunEventKind

@@ -63,6 +63,9 @@ test "a failure's message says what's wrong, and where" {
   expect "{RouteError.time_not_later(4)}".starts_with("waypoint 4 is earlier than")
   expect "{RouteError.opposite_side_of_earth(5)}".starts_with("waypoint 5 is exactly opposite")
   expect "{RouteError.too_long(6)}".starts_with("waypoint 6 is more than 48 hours after")
+  expect "{ArrivalError.already_landed}" == "the flight has already landed"
+  expect "{ArrivalError.too_early}".ends_with("later than both now and the departure")
+  expect "{ArrivalError.too_long}".ends_with("more than 48 hours after the departure")
   expect "{PictureError.wrong_pixel_count(4, 2, 7)}" == "a picture of 4 by 2 can't have 7 pixels"
   expect "{PictureError.different_sizes}".ends_with("different sizes")
   expect "{PictureError.empty}".ends_with("pictures that have no pixels")

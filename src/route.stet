@@ -1,7 +1,7 @@
 // A planned route. From each waypoint to the next, the aircraft follows the shortest great circle
 // at a steady speed, and climbs or descends at a steady rate.
 
-part proofs/skipping
+part arrivals, proofs/skipping
 
 import ./events { SunEvent }
 import ./globe { Latitude, Place, Vector }

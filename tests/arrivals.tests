@@ -1,0 +1,124 @@
+// Gives routes new arrival times, as a caller would.
+
+import flightmap { Route, Side, SunEvent, SunEventKind, Waypoint, flight_view, sun_events }
+import ../src/helpers { is_at, utc }
+
+fn at(time: Str) -> Moment { utc("2027-06-21 {time}") }
+
+fn fix(time: Str, latitude: F64, longitude: F64, altitude: F64 = 0.0) -> Waypoint {
+  Waypoint { time: at(time), latitude, longitude, altitude }
+}
+
+// The route of README.md's example.
+fn pacific() -> Route {
+  Route([
+    fix("08:00", 35.55, 139.78),
+    fix("08:25", 35.9, 143.0, 11_000.0),
+    fix("17:00", 38.6, -125.0, 11_000.0),
+  ])
+}
+
+fn passes(route: Route, time: Str, latitude: F64, longitude: F64) -> Bool {
+  is_at(route.place_at(at(time)), latitude, longitude, 0.001)
+}
+
+fn happens(event: SunEvent, kind: SunEventKind, time: Moment) -> Bool {
+  event.kind == kind and (event.time - time).abs() <= 2s
+}
+
+fn has_night(route: Route, from: Moment, to: Moment) -> Bool {
+  sun_events(route) is [set, rise] and happens(set, :sunset, from) and happens(rise, :sunrise, to)
+}
+
+fn is_seen(event: SunEvent, side: Side, degrees: F64) -> Bool {
+  window = event.window else return false
+  window.side == side and window.degrees_from_nose.is_near(degrees, 0.1)
+}
+
+test "a delay stretches the rest of the flight, along the same path" {
+  plan = pacific()
+  route = plan.with_arrival(at("12:00"), at("18:00"))
+  expect passes(route, "12:00", 46.989, 179.474)
+  expect passes(route, "15:00", 46.277, -150.716) and passes(plan, "14:30", 46.277, -150.716)
+  expect passes(route, "18:00", 38.6, -125.0)
+  expect has_night(route, at("09:40") + 16s, at("14:12") + 15s)
+  expect is_seen(sun_events(route)[1], :left, 49.0)
+
+  view = flight_view(route, 1920, 1080)
+  expect is_at(view.center, 41.597, -172.61, 0.001) and view.span.is_near(119.025, 0.001)
+  expect plan == pacific()
+}
+
+test "an earlier arrival squeezes it" {
+  route = pacific().with_arrival(at("12:00"), at("16:00"))
+  expect passes(route, "14:00", 46.277, -150.716)
+  expect route.place_at(at("16:01")) is none
+  expect has_night(route, at("09:40") + 16s, at("13:52") + 10s)
+  expect is_seen(sun_events(route)[1], :left, 52.6)
+}
+
+test "a second estimate starts from where the first has got to" {
+  route = pacific().with_arrival(at("12:00"), at("18:00")).with_arrival(at("13:00"), at("17:00"))
+  expect passes(route, "13:00", 47.622, -170.555) and passes(route, "15:00", 45.422, -146.001)
+  expect has_night(route, at("09:40") + 16s, at("14:06") + 11s)
+}
+
+test "a delay in the climb slows the rest of the climb" {
+  route = pacific().with_arrival(at("08:10"), at("18:46"))
+  expect passes(route, "08:10", 35.7, 141.065) and passes(route, "08:28", 35.9, 143.0)
+  expect has_night(route, at("09:44") + 46s, at("14:29") + 38s)
+}
+
+test "before the departure, the whole flight is stretched from there" {
+  route = pacific().with_arrival(each(at("07:00"), at("08:00"), Moment.epoch()), at("18:48"))
+  expect route.departure() == at("08:00") and passes(route, "08:30", 35.9, 143.0)
+  expect has_night(route, at("09:45") + 15s, at("14:30") + 25s)
+}
+
+test "a delay right at a waypoint brings a sunset that the plan didn't have" {
+  plan =
+    Route([fix("18:30", 51.47, -0.45), fix("19:00", 50.2, 1.1, 7000.0), fix("19:30", 49.01, 2.55)])
+  expect sun_events(plan) == []
+  expect sun_events(plan.with_arrival(at("19:00"), at("20:15"))) is [event]
+    and happens(event, :sunset, at("20:06") + 20s)
+    and is_seen(event, :right, 167.9)
+}
+
+test "a new arrival is refused once the flight has landed, or if it's too early" {
+  expect pacific().with_arrival(each(at("17:00"), at("17:30")), at("18:00")) fails :already_landed
+  expect pacific().with_arrival(at("12:00"), each(at("12:00"), at("11:00"))) fails :too_early
+  expect pacific().with_arrival(at("07:00"), each(at("08:00"), at("07:30"))) fails :too_early
+  expect pacific().with_arrival(at("17:00") - 1us, at("18:00")).arrival() == at("18:00")
+}
+
+test "a new arrival may be 48 hours after the departure, and not a microsecond more" {
+  (now, limit) = (each(at("07:00"), at("12:00")), at("08:00") + 48h)
+  expect pacific().with_arrival(now, limit).arrival() == limit
+  expect pacific().with_arrival(now, limit + each(1us, Duration.from_ms(1 << 60))) fails :too_long
+}
+
+// Its airports are opposite each other, so it would have no path without the waypoints in between.
+test "a flight that's squeezed into microseconds keeps its path, and can be stretched back" {
+  plan = Route([
+    fix("08:00", 10.0, 20.0),
+    fix("08:01", 10.1, 20.0),
+    fix("13:00", 60.0, 90.0),
+    fix("17:00", 0.0, 150.0),
+    fix("23:00", -10.0, -160.0),
+  ])
+
+  now = each(at("08:00"), at("10:00"), at("13:00"))
+  squeezed = plan.with_arrival(now, now + each(1us, 2us, 7us, 1ms))
+  expect squeezed.place_at(now) == plan.place_at(now)
+  expect is_at(squeezed.place_at(squeezed.arrival()), -10.0, -160.0)
+  expect flight_view(squeezed, 1920, 1080) == flight_view(plan, 1920, 1080)
+
+  restored = squeezed.with_arrival(now, at("23:00"))
+  expect passes(restored, "08:01", 10.1, 20.0) and passes(restored, "13:00", 60.0, 90.0)
+  expect passes(restored, "17:00", 0.0, 150.0)
+}
+
+test "an aircraft that crawls the last fraction of a millimeter still has a window" {
+  route = pacific().with_arrival(at("17:00") - 1us, at("17:00") + 12h)
+  expect sun_events(route) is [_, _, dusk] and dusk.window?.side == Side.left
+}
