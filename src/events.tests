@@ -1,6 +1,6 @@
 import random
 import ./globe { Latitude, Vector }
-import ./helpers { utc, waypoint }
+import ./helpers { any_estimate, utc, waypoint }
 import ./route { Waypoint }
 
 fn kinds(events: [SunEvent]) -> List<SunEventKind> { events.map(event => event.kind) }
@@ -176,7 +176,8 @@ test "a route keeps the events that a new search finds" {
 fn expect_to_be_smooth(legs: [Leg], seed: u32) {
   var rng = random.new(seed)
   for at, leg in legs {
-    if at > 0 { expect meet_smoothly(legs[at - 1], leg) }
+    if at > 0 and legs[at - 1].is_seen_to_end() { expect meet_smoothly(legs[at - 1], leg) }
+    if leg.start == leg.end { continue }
 
     length = (leg.end - leg.start).micros()
     for _ in 0..100 {
@@ -187,6 +188,16 @@ fn expect_to_be_smooth(legs: [Leg], seed: u32) {
       span = Span { first, middle, last: min(middle + gaps[2], leg.end) }
       expect span.is_in(leg) and moves_smoothly(leg, span)
     }
+  }
+}
+
+fn expect_to_stay_smooth(plan: Route, seed: u32) {
+  expect_to_be_smooth(plan.legs, seed)
+  var flight = plan, rng = random.new(seed)
+  for _ in 0..4 {
+    (now, arrival) = any_estimate(flight, edit rng)
+    flight = flight.with_arrival(now, arrival)
+    expect_to_be_smooth(flight.legs, seed)
   }
 }
 
@@ -205,7 +216,7 @@ test "any route is as smooth as the proof of the search supposes" (
   }
 
   flight = Route(waypoints) catch _ { return }
-  expect_to_be_smooth(flight.legs, seed)
+  expect_to_stay_smooth(flight, seed)
 }
 
 test "so is a real flight, and one that goes almost nowhere or almost halfway around" (seed: u32) {
@@ -221,5 +232,5 @@ test "so is a real flight, and one that goes almost nowhere or almost halfway ar
   start = utc("2027-01-01 00:00") + rng.below(366 * 86_400) * 1s
   home = Waypoint { time: start, latitude, longitude, altitude: -100.0 }
   away = Waypoint { time: start + 9h, latitude: north, longitude: east, altitude: 11_000.0 }
-  expect_to_be_smooth(Route([home, away, Waypoint { ..home, time: start + 20h }]).legs, seed)
+  expect_to_stay_smooth(Route([home, away, Waypoint { ..home, time: start + 20h }]), seed)
 }

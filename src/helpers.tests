@@ -2,7 +2,7 @@ import random
 import time
 import ./globe { Place }
 import ./picture { Picture }
-import ./route { Waypoint }
+import ./route { Route, Waypoint }
 import ./views { View }
 
 // Reads a time such as "2027-03-20 12:00".
@@ -32,4 +32,17 @@ pub fn any_view(width: Int, height: Int, seed: Int) -> View {
   longitude = [-180.0, 180.0, rng.float() * 720.0 - 360.0][min(rng.below(8), 2)]
   span = [0.1, 360.0, 0.1 + rng.float(), 0.1 + rng.float() * 359.9][min(rng.below(6), 3)]
   View(width, height, latitude, longitude, span)
+}
+
+// Returns a time now and a new arrival that a route has to accept. What's left of the flight,
+// before and after, ranges from a microsecond to the most that it can be.
+pub fn any_estimate(flight: Route, edit rng: random.Rng) -> (Moment, Moment) {
+  now = flight.arrival() - any_length(flight.arrival() - flight.departure() + 1h, edit rng)
+  from = max(now, flight.departure())
+  (now, from + any_length(flight.departure() + 48h - from, edit rng))
+}
+
+fn any_length(most: Duration, edit rng: random.Rng) -> Duration {
+  halvings = rng.below(2) * rng.below(40)
+  (1 + (rng.below(most.micros()) >> halvings)) * 1us
 }

@@ -1,6 +1,6 @@
 // Gives routes new arrival times, as a caller would.
 
-import flightmap { Route, Side, SunEvent, SunEventKind, Waypoint, flight_view, sun_events }
+import flightmap { Place, Route, Side, SunEvent, SunEventKind, Waypoint, flight_view, sun_events }
 import ../src/helpers { is_at, utc }
 
 fn at(time: Str) -> Moment { utc("2027-06-21 {time}") }
@@ -121,4 +121,27 @@ test "a flight that's squeezed into microseconds keeps its path, and can be stre
 test "an aircraft that crawls the last fraction of a millimeter still has a window" {
   route = pacific().with_arrival(at("17:00") - 1us, at("17:00") + 12h)
   expect sun_events(route) is [_, _, dusk] and dusk.window?.side == Side.left
+}
+
+test "after an estimate each minute, the route still has every place that was shown" {
+  var route = pacific(), shown = List<(Moment, Place)>()
+  for minute in 0..500 {
+    now = at("08:00") + minute * 60_000_007us
+    shown.push((now, route.place_at(now) else panic("the flight hasn't landed")))
+    route = route.with_arrival(now, at("16:30") + (minute * 7919 % 3600) * 1s)
+  }
+
+  for (time, place) in shown {
+    expect is_at(route.place_at(time), place.latitude, place.longitude)
+  }
+
+  expect is_at(route.place_at(route.arrival()), 38.6, -125.0)
+}
+
+test "a flight at either end of the clock takes a new arrival" {
+  forever = Duration.from_ms(1 << 60)
+  start = each(Moment.epoch() - forever, Moment.epoch() + forever - 48h)
+  first = Waypoint { time: start, latitude: 0.0, longitude: 0.0, altitude: 0.0 }
+  plan = Route([first, Waypoint { ..first, time: start + 16h, longitude: 40.0 }])
+  expect is_at(plan.with_arrival(start + 8h, start + 48h).place_at(start + 28h), 0.0, 30.0)
 }

@@ -1,8 +1,9 @@
 // Compares generated flights with a slow model, which looks out of the window every second. It
 // shares only the sun's position with the package, and uses a navigator's formulas for the rest.
 
-import flightmap { Latitude, Place, Route, SunEventKind, Waypoint }
+import flightmap { Latitude, Place, Route, SunEvent, SunEventKind, Waypoint }
 import random
+import ../src/helpers { any_estimate }
 
 // Returns up to four legs anywhere on Earth, in any season, from a crawl to faster than the sun.
 fn any_flight(seed: u32) -> List<Waypoint> {
@@ -109,11 +110,14 @@ fn expect_to_match_the_model(waypoints: [Waypoint]) {
     look = looks[at]
     expect (event.kind == SunEventKind.sunrise) == look.is_sun_up
     expect distance(spot(event.place.latitude, event.place.longitude), look.here) < 1e-6
-
-    window = event.window else panic("a moving aircraft has a window")
-    expect (window.side is :right) == (look.degrees_right_of_nose > 0.0)
-    expect window.degrees_from_nose.is_near(look.degrees_right_of_nose.abs(), 0.001)
+    expect_the_same_window(event, look)
   }
+}
+
+fn expect_the_same_window(event: SunEvent, look: Look) {
+  window = event.window else panic("a moving aircraft has a window")
+  expect (window.side is :right) == (look.degrees_right_of_nose > 0.0)
+  expect window.degrees_from_nose.is_near(look.degrees_right_of_nose.abs(), 0.001)
 }
 
 test "a flight has the model's sunrises, sunsets and windows" (seed: u32) {
@@ -219,5 +223,101 @@ test "any waypoints are refused, or give events that alternate" (
   events = flightmap.sun_events(route)
   for at in 1..events.size {
     expect events[at].kind != events[at - 1].kind and events[at].time > events[at - 1].time
+  }
+}
+
+data Estimate { now: Moment, old_arrival: Moment, new_arrival: Moment }
+
+// Undoes the estimates, latest first, to find when the plan would have been where the aircraft is.
+fn planned_time(departure: Moment, estimates: [Estimate], time: Moment) -> Moment {
+  var seconds = (time - departure).float_seconds()
+  for estimate in reverse estimates {
+    from = max(estimate.now, departure)
+    flown = (from - departure).float_seconds()
+    share = (seconds - flown) / (estimate.new_arrival - from).float_seconds()
+    if share > 0.0 {
+      seconds = flown + share * (estimate.old_arrival - from).float_seconds()
+    }
+  }
+
+  departure + (Duration.from_float_seconds(seconds) else panic("the time is finite"))
+}
+
+fn look_out_after(estimates: [Estimate], plan: [Waypoint], time: Moment) -> Look {
+  due = planned_time(plan[0].time, estimates, time)
+  at = plan[1..].find_where(point => point.time >= due) else panic("the time is during the flight")
+  from = Waypoint { ..plan[at], time: plan[at].time + (time - due) }
+  look_out(from, Waypoint { ..plan[at + 1], time: plan[at + 1].time + (time - due) }, time)
+}
+
+fn spot_at(route: Route, time: Moment) -> Spot {
+  place = route.place_at(time) else panic("the time is during the flight")
+  spot(place.latitude, place.longitude)
+}
+
+test "a flight with new arrival times has the model's places, events and windows" (seed: u32) {
+  set_time_limit(300s)
+  plan = any_flight(seed)
+  var route = Route(plan), estimates = List<Estimate>(), rng = random.new(seed)
+  for _ in 0..=rng.below(4) {
+    now = route.arrival() - (route.arrival() - route.departure()) * (1 + rng.below(110)) / 100
+    from = max(now, route.departure())
+    arrival = from + (route.arrival() - from) * (10 + rng.below(190)) / 100
+    if arrival - route.departure() > 48h {
+      expect route.with_arrival(now, arrival) fails :too_long
+      continue
+    }
+
+    estimates.push(Estimate { now, old_arrival: route.arrival(), new_arrival: arrival })
+    route = route.with_arrival(now, arrival)
+  }
+
+  events = flightmap.sun_events(route)
+  for event in events {
+    look = look_out_after(estimates, plan, event.time)
+    expect (event.kind == SunEventKind.sunrise) == look.is_sun_up
+    expect_the_same_window(event, look)
+  }
+
+  // An event may be up to a second late, so the reports can't be wrong one way for two looks in a
+  // row.
+  departs_in_sun = look_out_after(estimates, plan, route.departure()).is_sun_up
+  var last_mistake: Bool? = none
+  for second in 0..=(route.arrival() - route.departure()) / 1s {
+    look = look_out_after(estimates, plan, route.departure() + second * 1s)
+    expect distance(spot_at(route, look.time), look.here) < 2e-6
+
+    is_reported_up = departs_in_sun == (events.count(event => event.time <= look.time) % 2 == 0)
+    mistake = if is_reported_up == look.is_sun_up { none } else { some(is_reported_up) }
+    expect mistake is none or mistake != last_mistake
+    last_mistake = mistake
+  }
+}
+
+test "hundreds of wild estimates never move the past or the airport by a millimeter" (seed: u32) {
+  set_time_limit(120s)
+  millimeter = 0.001 / 6_371_000.0
+  plan = Route(any_flight(seed))
+  var route = plan, rng = random.new(seed)
+  for _ in 0..200 {
+    (now, arrival) = any_estimate(route, edit rng)
+    next = route.with_arrival(now, arrival)
+    expect next.departure() == plan.departure() and next.arrival() == arrival
+    expect next.place_at(arrival) == plan.place_at(plan.arrival())
+
+    flown = max(now - plan.departure(), 0s)
+    for elapsed in [0s, rng.below(flown.micros() + 1) * 1us, max(flown - 1us, 0s), flown] {
+      time = plan.departure() + elapsed
+      expect distance(spot_at(next, time), spot_at(route, time)) < millimeter
+    }
+
+    (before, after) = (flightmap.sun_events(route), flightmap.sun_events(next))
+    passed = before.count(event => event.time < now)
+    expect after.count(event => event.time < now) == passed
+    for at in 0..passed {
+      expect (after[at].kind, after[at].time) == (before[at].kind, before[at].time)
+    }
+
+    route = next
   }
 }

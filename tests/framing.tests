@@ -4,7 +4,7 @@
 import flightmap { Latitude, Place, Route, ScreenSide, View, Waypoint, flight_view }
 import random
 import ../src/framing
-import ../src/helpers { is_at, utc, waypoint }
+import ../src/helpers { any_estimate, is_at, utc, waypoint }
 
 // Returns a route through some latitudes and longitudes, with an hour for each leg.
 fn through(places: [(F64, F64)]) -> Route {
@@ -161,6 +161,16 @@ test "a flight has the model's view, or both find it too tall" (seed: u32) {
     wanted = View(width, height, (south + north) / 2.0, middle, span).center
     expect view.span.is_near(span, 0.01) and view.center.latitude.is_near(wanted.latitude, 0.01)
     if span < 360.0 { expect view.center.longitude.is_near(wanted.longitude, 0.01) }
+  }
+}
+
+test "new arrival times never change a flight's view, or take the aircraft off it" (seed: u32) {
+  var route = any_route(seed), rng = random.new(seed)
+  view = framed(route)
+  for _ in 0..6 {
+    (now, arrival) = any_estimate(route, edit rng)
+    route = route.with_arrival(now, arrival)
+    expect framed(route) == view
   }
 }
 
