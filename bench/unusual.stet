@@ -49,5 +49,10 @@ fn main() {
   for (name, length) in [("9 hours", 9h), ("48 hours", 48h)] {
     report("a route of {name}", time => journey(time, length).arrival().seconds())
     report("  with its events", time => flightmap.sun_events(journey(time, length)).size)
+    report("  with 500 new arrival times", time => {
+      var route = journey(time, length)
+      for at in 0..500 { route = route.with_arrival(time + at * 1m, time + length - at % 7 * 1m) }
+      flightmap.sun_events(route).size
+    })
   }
 }
