@@ -51,7 +51,10 @@ fn main() {
     report("  with its events", time => flightmap.sun_events(journey(time, length)).size)
     report("  with 500 new arrival times", time => {
       var route = journey(time, length)
-      for at in 0..500 { route = route.with_arrival(time + at * 1m, time + length - at % 7 * 1m) }
+      for at in 0..500 {
+        route = route.with_arrival(time + at * 1m, time + length - at % 7 * 1m)
+      }
+
       flightmap.sun_events(route).size
     })
   }

@@ -17,25 +17,49 @@ ArrivalError is Shown {
 // Returns the route as it stands with a new arrival time. Up to now, the flight is as it was. The
 // rest follows the same path, evenly faster or slower.
 pub fn Route.with_arrival(self, now: Moment, arrival: Moment) -> Route fails ArrivalError {
+  claim if fails problem {
+    match problem {
+      :already_landed => now >= @arrival()
+      :too_early => arrival <= now or arrival <= @departure()
+      :too_long => arrival - @departure() > 48h
+    }
+  }
+
+  claim if succeeds {
+    now < @arrival() and now < arrival and 0s < arrival - @departure() <= 48h
+  }
+
+  claim if succeeds {
+    result.departure() == @departure() and result.arrival() == arrival
+  }
+
   from = max(now, @departure())
   if now >= @arrival() { fail :already_landed }
   if arrival <= from { fail :too_early }
   if arrival - @departure() > longest_flight { fail :too_long }
 
-  stretch = Stretch { from, old_length: @arrival() - from, new_length: arrival - from }
-  legs = cut_at(@legs, from).map(leg => leg.stretched(stretch))
+  stretch = Stretch { from, old_arrival: @arrival(), new_arrival: arrival }
+  pieces = cut_at(@legs, from)
+  legs = pieces.map(leg => leg.stretched(stretch))
+  proof events.legs_are_in_order(pieces)
+  proof stretched_legs_are_a_flight(pieces, legs, stretch)
   Route { legs, known_events: events.search(legs) }
 }
 
 // Returns the same flight, with any leg that's under way at the given time cut in two there.
 fn cut_at(legs: [Leg], time: Moment) -> List<Leg> {
+  proved require is_flight(legs)
+
+  claim is_flight(result)
+  claim result[0].start == legs[0].start and result[result.size - 1].end == legs[legs.size - 1].end
+
   at = legs.find_where(leg => leg.is_under_way(time)) else return legs
   legs[..at] + [legs[at].before(time), legs[at].after(time)] + legs[at + 1..]
 }
 
-fn Leg.is_under_way(self, time: Moment) -> Bool {
-  @start < time and picoseconds(time, 0) < picoseconds(@end, @end_lag)
-}
+fn Leg.is_under_way(self, time: Moment) -> Bool { @start < time and not @ends_by(time) }
+
+fn Leg.ends_by(self, time: Moment) -> Bool { @end < time or (@end == time and @end_lag == 0) }
 
 fn Leg.before(self, time: Moment) -> Leg {
   Leg { ..self, end: time, end_lag: 0, end_progress: @progress(time) }
@@ -46,22 +70,49 @@ fn Leg.after(self, time: Moment) -> Leg {
 }
 
 fn Leg.stretched(self, stretch: Stretch) -> Leg {
+  claim if @ends_by(stretch.old_arrival) { stretch.turns(self, result) }
+
   (start, start_lag) = stretch.move(@start, @start_lag)
   (end, end_lag) = stretch.move(@end, @end_lag)
   Leg { ..self, start, start_lag, end, end_lag }
 }
 
-// From a given time on, a flight takes a new length of time in place of an old one.
-data Stretch { from: Moment, old_length: Duration, new_length: Duration }
-  where old_length > 0s and new_length > 0s
+data Stretch { from: Moment, old_arrival: Moment, new_arrival: Moment }
+  where from < old_arrival and from < new_arrival
+
+// A point is due the same part of the way to the new arrival as it was to the old one. Both times
+// are in picoseconds since 1970.
+spec fn Stretch.due(self, time: Int) -> Int {
+  start = @from.micros() * 1_000_000
+  if time < start { return time }
+  start + (time - start) * (@new_arrival - @from).micros() / (@old_arrival - @from).micros()
+}
+
+// The second leg is the first, with nothing changed but when it's due.
+spec fn Stretch.turns(self, leg: Leg, into: Leg) -> Bool {
+  into.shares_way_with(leg)
+    and identical((into.start_progress, into.end_progress), (leg.start_progress, leg.end_progress))
+    and picoseconds(into.start, into.start_lag) == @due(picoseconds(leg.start, leg.start_lag))
+    and picoseconds(into.end, into.end_lag) == @due(picoseconds(leg.end, leg.end_lag))
+}
+
+// The same progress is the same place and altitude on both legs.
+spec fn Leg.shares_way_with(self, other: Leg) -> Bool {
+  identical((@origin, @arc, @left), (other.origin, other.arc, other.left))
+    and identical((@start_altitude, @end_altitude), (other.start_altitude, other.end_altitude))
+}
 
 // Returns when a point of the flight is now due, given when it was. It's rounded down to a
 // picosecond, so nothing but the end of the last leg is ever moved to the arrival.
 fn Stretch.move(self, time: Moment, lag: Picoseconds) -> (Moment, Picoseconds) {
+  claim if picoseconds(time, lag) <= picoseconds(@old_arrival, 0) {
+    picoseconds(result.0, result.1) == @due(picoseconds(time, lag))
+  }
+
   if time < @from { return (time, lag) }
 
   old_wait = picoseconds(time, lag) - picoseconds(@from, 0)
-  wait = Int(old_wait * @new_length.micros() / @old_length.micros())
+  wait = Int(old_wait * (@new_arrival - @from).micros() / (@old_arrival - @from).micros())
   (@from + wait / 1_000_000 * 1us, u32(wait % 1_000_000))
 }
 

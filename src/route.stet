@@ -1,7 +1,7 @@
 // A planned route. From each waypoint to the next, the aircraft follows the shortest great circle
 // at a steady speed, and climbs or descends at a steady rate.
 
-part arrivals, proofs/skipping
+part arrivals, proofs/skipping, proofs/stretching
 
 import ./events { SunEvent }
 import ./globe { Latitude, Place, Vector }
@@ -74,11 +74,18 @@ internal data Leg {
 // made.
 pub type Route { internal readonly legs: List<Leg>, internal readonly known_events: List<SunEvent> }
   where legs.size > 0
-  claim are_joined(@legs)
-  claim @legs[0].start_lag == 0 and @legs[@legs.size - 1].is_seen_to_end()
+  claim is_flight(@legs)
   claim @legs[@legs.size - 1].end - @legs[0].start <= 48h
   claim identical(@known_events, events.search(@legs))
   claim events.fit_flight(@known_events, @legs)
+
+// The legs go from an exact departure to an exact arrival, with no gaps.
+spec fn is_flight(legs: [Leg]) -> Bool {
+  legs.size > 0
+    and are_joined(legs)
+    and legs[0].start_lag == 0
+    and legs[legs.size - 1].is_seen_to_end()
+}
 
 // Each leg starts when the one before it ends.
 internal spec fn are_joined(legs: [Leg]) -> Bool {

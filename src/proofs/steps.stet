@@ -37,7 +37,7 @@ proof fn no_looks_left(events: [SunEvent], legs: [Leg]) {
 }
 
 proof fn stays_on_track(legs: [Leg], at: Int, time: Moment) {
-  require 0 <= at < legs.size, legs[at].start <= time < legs[at].end
+  require 0 <= at < legs.size, are_joined(legs), legs[at].start <= time < legs[at].end
 
   claim if is_smooth(legs) and not is_look_stale(legs, at, time) {
     is_on_track(legs[at], time, clearance_seen(legs, at, time))
@@ -47,6 +47,7 @@ proof fn stays_on_track(legs: [Leg], at: Int, time: Moment) {
   prove is_smooth_leg(legs[at])
   if at > 0 and time == legs[at].start {
     prove meet_smoothly(legs[at - 1], legs[at])
+    prove identical(clearance_seen(legs, at - 1, time), clearance_at(legs[at - 1], time))
   } else {
     prove moves_smoothly(legs[at], Span { first: time, middle: time, last: time })
     clearance_is_finite(sky_at(legs[at], time))
@@ -116,7 +117,7 @@ proof fn long_step_is_steady(leg: Leg, from: Moment, clearance: F64, seconds: In
     (first, middle) = (sky_at(leg, from), sky_at(leg, time))
     prove moves_smoothly(leg, Span { first: from, middle: time, last: to })
     clearance_is_in_range(first, clearance)
-    speed_is_in_range(leg.arc, leg.end - leg.start)
+    speed_is_in_range(leg)
     step_uses_its_allowance(allowance, leg.ground_speed(), seconds, time - from)
     sign_is_kept(
       first,
@@ -142,16 +143,18 @@ proof fn clearance_is_in_range(sky: Sky, clearance: F64) {
   claim clearance.abs() <= 200.0 and 0.0 <= clearance.abs() / 2.0 <= 101.0
 }
 
-proof fn speed_is_in_range(arc: F64, length: Duration) {
-  require 0.0 <= arc <= 4.0, length > 0s
+proof fn speed_is_in_range(leg: Leg) {
+  require 0.0 <= leg.arc <= 4.0, leg.start < leg.end
 
-  claim 0.0 <= arc.to_degrees() / length.float_seconds() <= 1e9
+  claim 0.0 <= leg.ground_speed() <= 1e15
+
+  prove 9e-13 <= leg.seconds() <= 1e13
 }
 
 // `sun_speed` is a little too fast, which leaves room for rounding in a step of two seconds or
 // more.
 proof fn step_uses_its_allowance(allowance: F64, ground: F64, seconds: Int, elapsed: Duration) {
-  require 0.0 <= allowance <= 101.0, 0.0 <= ground <= 1e9, 0s <= elapsed <= seconds * 1s
+  require 0.0 <= allowance <= 101.0, 0.0 <= ground <= 1e15, 0s <= elapsed <= seconds * 1s
   require (allowance / (sun_speed + ground)).to_int() is some(most) and 1 < seconds <= most
 
   claim 0.0 <= (turning_speed + ground) * elapsed.float_seconds() <= allowance - 3.2 * rounding
