@@ -33,6 +33,13 @@ pub fn Route.with_arrival(self, now: Moment, arrival: Moment) -> Route fails Arr
     result.departure() == @departure() and result.arrival() == arrival
   }
 
+  // Once the leg that's under way is cut, nothing changes but when each leg is due.
+  claim if succeeds {
+    change = Stretch { from: max(now, @departure()), old_arrival: @arrival(), new_arrival: arrival }
+    cut = cut_at(@legs, change.from)
+    result.legs.size == cut.size and every i, leg in cut { change.turns(leg, result.legs[i]) }
+  }
+
   from = max(now, @departure())
   if now >= @arrival() { fail :already_landed }
   if arrival <= from { fail :too_early }
@@ -52,7 +59,16 @@ fn cut_at(legs: [Leg], time: Moment) -> List<Leg> {
 
   claim is_flight(result)
   claim result[0].start == legs[0].start and result[result.size - 1].end == legs[legs.size - 1].end
+  claim result.size == legs.size + if legs.any(leg => leg.is_under_way(time)) { 1 } else { 0 }
+  claim every i, leg in legs {
+    if leg.is_under_way(time) {
+      leg.is_cut_into(result[i], result[i + 1], time)
+    } else {
+      identical(leg, result[if leg.start < time { i } else { i + result.size - legs.size }])
+    }
+  }
 
+  proof events.legs_are_in_order(legs)
   at = legs.find_where(leg => leg.is_under_way(time)) else return legs
   legs[..at] + [legs[at].before(time), legs[at].after(time)] + legs[at + 1..]
 }
@@ -80,6 +96,22 @@ fn Leg.stretched(self, stretch: Stretch) -> Leg {
 data Stretch { from: Moment, old_arrival: Moment, new_arrival: Moment }
   where from < old_arrival and from < new_arrival
 
+// Returns when a point of the flight is now due, given when it was. It's rounded down to a
+// picosecond, so nothing but the end of the last leg is ever moved to the arrival.
+fn Stretch.move(self, time: Moment, lag: Picoseconds) -> (Moment, Picoseconds) {
+  claim if picoseconds(time, lag) <= picoseconds(@old_arrival, 0) {
+    picoseconds(result.0, result.1) == @due(picoseconds(time, lag))
+  }
+
+  if time < @from { return (time, lag) }
+
+  old_wait = picoseconds(time, lag) - picoseconds(@from, 0)
+  wait = Int(old_wait * (@new_arrival - @from).micros() / (@old_arrival - @from).micros())
+  (@from + wait / 1_000_000 * 1us, u32(wait % 1_000_000))
+}
+
+fn picoseconds(time: Moment, lag: Picoseconds) -> i128 { i128(time.micros()) * 1_000_000 + lag }
+
 // A point is due the same part of the way to the new arrival as it was to the old one. Both times
 // are in picoseconds since 1970.
 spec fn Stretch.due(self, time: Int) -> Int {
@@ -102,18 +134,53 @@ spec fn Leg.shares_way_with(self, other: Leg) -> Bool {
     and identical((@start_altitude, @end_altitude), (other.start_altitude, other.end_altitude))
 }
 
-// Returns when a point of the flight is now due, given when it was. It's rounded down to a
-// picosecond, so nothing but the end of the last leg is ever moved to the arrival.
-fn Stretch.move(self, time: Moment, lag: Picoseconds) -> (Moment, Picoseconds) {
-  claim if picoseconds(time, lag) <= picoseconds(@old_arrival, 0) {
-    picoseconds(result.0, result.1) == @due(picoseconds(time, lag))
-  }
-
-  if time < @from { return (time, lag) }
-
-  old_wait = picoseconds(time, lag) - picoseconds(@from, 0)
-  wait = Int(old_wait * (@new_arrival - @from).micros() / (@old_arrival - @from).micros())
-  (@from + wait / 1_000_000 * 1us, u32(wait % 1_000_000))
+spec fn Leg.is_cut_into(self, head: Leg, tail: Leg, time: Moment) -> Bool {
+  (head.shares_way_with(self) and tail.shares_way_with(self))
+    and (head.start == @start and head.start_lag == @start_lag)
+    and (head.end == time and head.end_lag == 0)
+    and (tail.end == @end and tail.end_lag == @end_lag)
+    and identical((head.start_progress, head.end_progress), (@start_progress, @progress(time)))
+    and identical((tail.start_progress, tail.end_progress), (@progress(time), @end_progress))
 }
 
-fn picoseconds(time: Moment, lag: Picoseconds) -> i128 { i128(time.micros()) * 1_000_000 + lag }
+// The flight lands at the very same place.
+pub proof fn new_arrival_keeps_the_airport(route: Route, now: Moment, arrival: Moment) {
+  claim if route.with_arrival(now, arrival) returns next {
+    if route.place_at(route.arrival()) returns airport and next.place_at(arrival) returns landing {
+      identical(landing, airport)
+    }
+  }
+
+  if route.with_arrival(now, arrival) returns next {
+    (last, next_last) = (route.legs[route.legs.size - 1], next.legs[next.legs.size - 1])
+    prove next_last.shares_way_with(last) and identical(next_last.end_progress, last.end_progress)
+    prove identical(next_last.up_after(next_last.end_progress), last.up_after(last.end_progress))
+    lands_where_its_legs_end(route)
+    lands_where_its_legs_end(next)
+  }
+}
+
+// At every time up to now, the aircraft is between the same two waypoints as it was, and within a
+// trillionth of the way. Even on a leg of half the world, that's 0.02 mm.
+pub proof fn new_arrival_makes_no_jump(
+  route: Route,
+  now: Moment,
+  arrival: Moment,
+  time: Moment,
+  at: Size,
+) {
+  require at < route.legs.size, is_flown(route.legs, at, time), time <= max(now, route.departure())
+
+  claim if route.with_arrival(now, arrival) returns next {
+    at < next.legs.size
+      and is_flown(next.legs, at, time)
+      and next.legs[at].shares_way_with(route.legs[at])
+      and (next.legs[at].progress(time) - route.legs[at].progress(time)).abs() <= 1e-12
+  }
+
+  if route.with_arrival(now, arrival) returns next {
+    (leg, from) = (route.legs[at], max(now, route.departure()))
+    stretch = Stretch { from, old_arrival: route.arrival(), new_arrival: arrival }
+    past_is_kept(leg, cut_at(route.legs, from)[at], next.legs[at], stretch, time)
+  }
+}

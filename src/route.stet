@@ -242,16 +242,23 @@ pub fn Route.arrival(self) -> Moment { @legs[@legs.size - 1].end }
 pub fn Route.place_at(self, time: Moment) -> Place? {
   claim (result is not none) == (@departure() <= time <= @arrival())
 
-  // It's on the leg that's being flown. At a waypoint, that's the leg that ends there, if any does.
   claim every at, leg in @legs {
-    is_flown = leg.start < time <= leg.end or (at == 0 and time == leg.start)
-    if is_flown and leg.up_at(time).place() returns place { identical(result, some(place)) }
+    if is_flown(@legs, at, time) and leg.up_at(time).place() returns place {
+      identical(result, some(place))
+    }
   }
 
   proof events.legs_are_in_order(@legs)
   if time < @departure() { return none }
   leg = try @legs.get(@legs.partition_point(each_leg => each_leg.end < time))
   leg.up_at(time).place()
+}
+
+// Whether a leg is the one being flown. At a waypoint, that's the leg that ends there, if any does.
+spec fn is_flown(legs: [Leg], at: Int, time: Moment) -> Bool {
+  require 0 <= at < legs.size
+
+  legs[at].start < time <= legs[at].end or (at == 0 and time == legs[at].start)
 }
 
 // Returns the indexes of the waypoints that are flown. Of those that share a time, that's the
@@ -319,9 +326,12 @@ fn Leg.seconds_until(self, time: Moment, lag: Picoseconds) -> F64 {
 // Returns the part of the way between the waypoints that has been flown, from 0 to 1.
 internal fn Leg.progress(self, time: Moment) -> F64 {
   if time == @start { return @start_progress }
-  share = @seconds_until(time, 0) / @seconds()
-  if share == 1.0 { return @end_progress }  // The sum below could be rounded past it.
-  @start_progress + (@end_progress - @start_progress) * share
+  part_way(@start_progress, @end_progress, @seconds_until(time, 0) / @seconds())
+}
+
+fn part_way(from: F64, to: F64, share: F64) -> F64 {
+  if share == 1.0 { return to }  // The sum below could be rounded past it.
+  from + (to - from) * share
 }
 
 // In degrees a second.
