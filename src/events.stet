@@ -274,6 +274,21 @@ pub proof fn sun_is_on_the_reported_side(waypoints: [Waypoint], at: Size) {
   }
 }
 
+// The same holds after any number of new arrival times, which keep each leg between its waypoints.
+pub proof fn sun_stays_on_the_reported_side(flight: Route, from: Waypoint, to: Waypoint) {
+  claim every event in flight.known_events {
+    every leg in flight.legs {
+      if leg.is_between(from, to)
+          and leg.start < event.time <= leg.end
+          and event.window is some(window) {
+        is_on_side(window.side, from.up(), to.up(), sun.direction(event.time))
+      }
+    }
+  } by {
+    seen_on_its_side(event, leg, from, to)
+  }
+}
+
 spec fn is_on_side(side: Side, from: Vector, to: Vector, toward: Vector) -> Bool {
   opaque
 

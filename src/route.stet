@@ -96,10 +96,15 @@ internal spec fn are_joined(legs: [Leg]) -> Bool {
 
 // The leg is the flight from one waypoint to the other.
 internal spec fn Leg.joins(self, from: Waypoint, to: Waypoint) -> Bool {
-  axis = from.up().cross(to.up())
   (@start == from.time and @end == to.time and @start_lag == 0 and @end_lag == 0)
     and identical((@start_progress, @end_progress), (0.0, 1.0))
-    and identical((@start_altitude, @end_altitude), (from.altitude, to.altitude))
+    and @is_between(from, to)
+}
+
+// The leg is some or all of the way from one waypoint to the other, at any time.
+internal spec fn Leg.is_between(self, from: Waypoint, to: Waypoint) -> Bool {
+  axis = from.up().cross(to.up())
+  identical((@start_altitude, @end_altitude), (from.altitude, to.altitude))
     and identical((@origin, @arc), (from.up(), from.up().angle_to(to.up())))
     and (@left is not none) == (axis.length() > 1e-9)
     and (if @left is some(left) { identical(left, axis.times(1.0 / axis.length())) })

@@ -13,7 +13,7 @@ internal proof fn legs_are_in_order(legs: [Leg]) {
 }
 
 proof fn seen_on_its_side(event: SunEvent, leg: Leg, from: Waypoint, to: Waypoint) {
-  require leg.joins(from, to), is_seen(event, leg), from.time < event.time <= to.time
+  require leg.is_between(from, to), is_seen(event, leg), leg.start < event.time <= leg.end
 
   claim if event.window is some(window) {
     is_on_side(window.side, from.up(), to.up(), sun.direction(event.time))
