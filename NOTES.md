@@ -40,6 +40,8 @@
 - A route that's too long is refused at once, however far off its dates are.
 - Once the flight has landed, a new arrival is refused for that, whatever else is wrong with it.
 - A new arrival's `now` may be earlier than the last one's. It applies to the route as it stands.
+- A new arrival rounds the times in between down to a picosecond, so even a flight that's squeezed
+  into a microsecond keeps its whole path and its view, and can be stretched back.
 - Waypoints that are within about 6 mm of each other are at one place.
 - The horizon is at sea level, with no mountains or clouds. Below sea level it doesn't dip.
 - An event's time is within a second after the model's sun crosses the horizon. A sun that's already

@@ -35,6 +35,7 @@ fn main() {
 | `shade_into(edit frame, day, night, time)` | Draws the map over pixels that you already have. |
 | `sun_events(route)` | Returns the whole flight's sunrises and sunsets. |
 | `sun_place(time)`, `route.place_at(time)` | Say where to draw the sun and the aircraft. |
+| `route.with_arrival(now, arrival)` | Returns the route as it stands with a new arrival time. |
 | `View(width, height, latitude, longitude, span)` | Makes a view, for panning and zooming. |
 | `flight_view(route, width, height)` | Returns the view of a whole flight. |
 | `render_view`, `shade_view`, `shade_view_into` | Are like the first three, with a view as the last argument. |
@@ -62,6 +63,13 @@ different times, and a waypoint that's earlier than the one before it is refused
 
 **The longest flight** is 48 hours. A route that lasts any longer is refused with `too_long`, which
 names the first waypoint that's more than 48 hours after the departure.
+
+**A new arrival time** goes in with `route = route.with_arrival(now, arrival)`, as often as you like.
+Up to `now`, the flight is as it was. The rest follows the same path at the same altitudes, stretched
+or squeezed evenly in time, from the departure if it hasn't left yet. It's refused with an
+`ArrivalError`: `already_landed` from the old arrival on, `too_early` unless the new one is after both
+`now` and the departure, and `too_long` if it's over 48 hours after the departure. A call takes about
+0.1 ms, even after hundreds of others, and the route that you call it on is unchanged.
 
 ## Panning and zooming
 
@@ -184,13 +192,24 @@ four of the proofs rest on a condition, which is only tested.
 
 - It's accepted just when it has no fault, and so never lasts over 48 hours. A refusal names a fault
   that it has, by its index in your list. For `too_long`, that's the first waypoint past the limit.
-- It has a leg from each waypoint that isn't skipped to the next, and no others.
+- As planned, it has a leg from each waypoint that isn't skipped to the next, and no others.
 - A plan with repeated times gives the very same route as it would without its skipped waypoints.
   If its times are in order and none of its positions is bad, both are accepted or neither is.
 - `place_at` gives a place from departure to arrival, and at no other time. It takes it from the leg
   that's being flown then.
 
-**The sunrises and sunsets** of any route, where "waypoint" means one that's flown:
+**A new arrival time,** on any route:
+
+- It's refused just when one of its three reasons applies, and for one that does.
+- The flight leaves when it did, and lands at exactly the time given, at the very same place.
+- At every time up to now, the aircraft is on the same great circle between two waypoints, and within
+  a trillionth of the way of where it was. That's at most 0.02 mm, but turning it into a latitude and
+  a longitude is only tested.
+- The leg that's under way is cut in two, and no leg's path or altitudes change. Each later waypoint is
+  due the same part of the way to the new arrival as it was to the old one, to a picosecond.
+
+**The sunrises and sunsets** of any route, where "waypoint" means one that's flown, or a point at
+which a new arrival time took effect:
 
 - They alternate, across the date line or not. They're in order of time, and within the flight, and
   lead from the sun's state at departure to its state at arrival.
@@ -201,8 +220,8 @@ four of the proofs rest on a condition, which is only tested.
 - None is missed or made up: they're just what you'd find by looking out at each waypoint and every
   second after it. A glimpse that falls between two looks is missed. *The condition,* in
   src/looks.stet, is that the angles are in range, that the sun's height changes no faster than the
-  Earth turns and the aircraft travels, that it doesn't jump at a waypoint, and that the horizon dips
-  only one way in a leg.
+  Earth turns and the aircraft travels, that it doesn't jump at a look that's right at a waypoint, and
+  that the horizon dips only one way in a leg.
 - The sun is on the reported side of the great circle between the two waypoints, unless it's within
   rounding of straight ahead or behind. An exact tie is on the right, and there's no window only if
   the waypoints are at one place. *The condition* is that the unit vectors to the waypoints and the
@@ -213,6 +232,8 @@ four of the proofs rest on a condition, which is only tested.
 - Whether the sun is up at one look, where the aircraft is then, and `degrees_from_nose`. The claims
   share that arithmetic with the code. Generated flights are compared with a model that uses a
   navigator's formulas, including flights of 48 hours and with fractions of a second.
+- With new arrival times, generated flights have that model's places, events and windows, and keep
+  their view. Over hundreds of wild estimates, none moves the past by a millimeter or changes its events.
 - The solar model agrees with published equinoxes, solstices and sunrise times, and is within 0.011°
   of a finer model from 1950 to 2050. Nothing compares a sunrise at altitude with a published one.
 - The plain version puts day and night in the right places, and its twilight is warm and smooth. It
