@@ -113,7 +113,7 @@ internal fn search(legs: [Leg]) -> List<SunEvent> {
   for at, leg in legs {
     invariant time == if at == 0 { legs[0].start } else { legs[at - 1].end }
     invariant identical(clearance, clearance_seen(legs, max(at - 1, 0), time))
-    invariant match_looks_before(events, legs, time)
+    invariant match_looks_before(events, legs, time)  // No earlier leg has a missed event.
     invariant every event in events { legs[0].start < event.time <= time }
     invariant if events.first() is some(first) { (first.kind == :sunset) == departs_in_sun }
 

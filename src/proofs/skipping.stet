@@ -62,10 +62,4 @@ proof fn faults_are_kept(plan: [Waypoint], shorter: [Waypoint]) {
 
   ends_are_unskipped(plan)
   prove has_a_flight(shorter)
-  spec all = unskipped(shorter)
-  if has_no_fault(plan) {
-    prove every i in 1..all.size { not are_opposite(shorter[all[i - 1]], shorter[all[i]]) } by {
-      prove not are_opposite(plan[kept[i - 1]], plan[kept[i]])
-    }
-  }
 }

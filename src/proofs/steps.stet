@@ -32,8 +32,6 @@ proof fn no_looks_left(events: [SunEvent], legs: [Leg]) {
   require legs.size > 0, are_joined(legs), match_looks_before(events, legs, legs[legs.size - 1].end)
 
   claim if is_smooth(legs) { match_every_look(events, legs) }
-
-  legs_are_in_order(legs)
 }
 
 proof fn stays_on_track(legs: [Leg], at: Int, time: Moment) {

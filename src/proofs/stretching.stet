@@ -35,7 +35,6 @@ proof fn lands_where_its_legs_end(route: Route) {
 
   events.legs_are_in_order(route.legs)
   end_is_reached(last)
-  prove is_flown(route.legs, route.legs.size - 1, route.arrival())
 }
 
 proof fn end_is_reached(leg: Leg) {
