@@ -77,14 +77,20 @@ fn moves_smoothly(leg: Leg, span: Span) -> Bool {
   last = sky_at(leg, span.last)
   (0.0 <= leg.arc <= 4.0 and first.is_in_range() and middle.is_in_range() and last.is_in_range())
     and (middle.height - first.height).abs()
-      <= (turning_speed + leg.ground_speed()) * (span.middle - span.first).float_seconds()
-        + rounding
+      <= (turning_speed + ground_speed(leg)) * (span.middle - span.first).float_seconds() + rounding
     and (middle.dip - first.dip).abs() <= (last.dip - first.dip).abs() + rounding
 }
 
 // The sun doesn't jump at a waypoint.
 fn meet_smoothly(leg: Leg, next: Leg) -> Bool {
   (clearance_at(leg, next.start) - clearance_at(next, next.start)).abs() <= rounding
+}
+
+// In degrees a second. It's kept apart from the code's, so that one slip can't change both.
+fn ground_speed(leg: Leg) -> F64 {
+  lag = F64(Int(leg.end_lag) - Int(leg.start_lag)) * 1e-12
+  degrees = (leg.arc * (leg.end_progress - leg.start_progress).abs()).to_degrees()
+  degrees / ((leg.end - leg.start).float_seconds() + lag)
 }
 
 data Sky { height: F64, dip: F64 }

@@ -103,7 +103,7 @@ proof fn long_step_is_steady(leg: Leg, from: Moment, clearance: F64, seconds: In
   spec to = min(from + seconds * 1s, leg.end)
 
   require is_on_track(leg, from, clearance)
-  require (allowance / (sun_speed + leg.ground_speed())).to_int() is some(most)
+  require (allowance / (sun_speed + ground_speed(leg))).to_int() is some(most)
     and 1 < seconds <= most
   require (sky_at(leg, to).dip - sky_at(leg, from).dip).abs() <= allowance
 
@@ -116,13 +116,13 @@ proof fn long_step_is_steady(leg: Leg, from: Moment, clearance: F64, seconds: In
     prove moves_smoothly(leg, Span { first: from, middle: time, last: to })
     clearance_is_in_range(first, clearance)
     speed_is_in_range(leg)
-    step_uses_its_allowance(allowance, leg.ground_speed(), seconds, time - from)
+    step_uses_its_allowance(allowance, ground_speed(leg), seconds, time - from)
     sign_is_kept(
       first,
       middle,
       sky_at(leg, to).dip,
       clearance,
-      (turning_speed + leg.ground_speed()) * (time - from).float_seconds(),
+      (turning_speed + ground_speed(leg)) * (time - from).float_seconds(),
     )
   }
 }
@@ -144,7 +144,7 @@ proof fn clearance_is_in_range(sky: Sky, clearance: F64) {
 proof fn speed_is_in_range(leg: Leg) {
   require 0.0 <= leg.arc <= 4.0, leg.start < leg.end
 
-  claim 0.0 <= leg.ground_speed() <= 1e15
+  claim 0.0 <= ground_speed(leg) <= 1e15
 
   prove 9e-13 <= leg.seconds() <= 1e13
 }
