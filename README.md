@@ -158,35 +158,38 @@ on each core. `flight_view` takes about 0.2 µs for each leg.
 
 ## What's proved
 
-These are proved of the public calls, whenever they return. The prover can't follow trigonometry, so
-four of the proofs rest on a condition, which is only tested.
+These are proved of the public calls, with three gaps:
+
+- The prover can't follow trigonometry. So where the sun and the aircraft are, and how high the sun
+  is, are only tested. The rules take those as the package works them out.
+- For the same reason, four proofs rest on a *condition*, which is only tested.
+- The rules are about calls that return or fail. That a call doesn't panic is only tested.
+
+A *leg* is the flight from one waypoint to the next. The *plain version* is the slow shading in
+src/plain.stet.
 
 **The map** of `render`, `shade` and `shade_into`, at any size and time:
 
 - It's exactly the day picture where the sun is at least 6° up, and exactly the night picture where
-  it's at least 18° down. The sun's height is the one that the plain version in src/plain.stet finds.
-- Each pixel's alpha, red, green and blue are within one level of the plain version's.
-- Each pixel is just what shading it by itself would give, so neither the shortcuts for wide rows nor
-  the division into strips changes any.
-- *The condition* of those three is that the pixel's sines and cosines are from -1 to 1.
-- A call fails when the sizes don't match, and only then, with the error for that mismatch.
-  `shade_into` then leaves the frame as it was. A new map has the pictures' size, and `Picture(…)`
-  keeps the size and the pixels that it's given.
+  it's at least 18° down. Each pixel's alpha, red, green and blue are within one level of the plain
+  version's. *The condition* is that sines and cosines are from -1 to 1.
+- Each pixel is just what shading it by itself would give, however the work is divided.
+- A call fails just when the sizes don't match, with the error for that mismatch. `shade_into` then
+  leaves the frame as it was.
+- A new map has the pictures' size, and `Picture(…)` keeps the size and the pixels that it's given.
 
 **A view:**
 
-- The map of `render_view`, `shade_view` and `shade_view_into` is exactly the day picture's pixel in
-  full daylight and the night picture's in full night, and within one level of the plain blend. It has
-  the same condition as above. The plain version says which of the pictures' pixels that is. A pixel
-  that has no place is transparent black.
-- Those calls fail when the pictures are empty or the sizes don't match, and only then, with the
-  error for that. A kept frame is then left as it was. `render_view` gives the same events as `render`.
+- The map's first rule holds for `render_view`, `shade_view` and `shade_view_into` too, on the same
+  condition. A pixel whose center is beyond a pole is transparent black.
+- Those calls fail just when the pictures are empty or the sizes don't match, with the error for
+  that. A kept frame is then left as it was.
 - If you touch a pixel and mark its place, the marker lands on that pixel. Every pixel on the screen
-  has a place, unless its center is beyond a pole.
-- A view is refused just when its size, span or center is out of range, for a fault that it has.
-- The view of a whole flight has every place in the flight's extent on the screen, even after sliding
-  or across the date line. The extent is the range of latitudes and longitudes that was found for the
-  path. So the aircraft is on the screen, on *the condition* that it stays in that extent.
+  has a place, unless its center is beyond a pole. That it's the right place is only tested.
+- `View(…)` is refused just when its size, span or center is out of range, for a fault that it has.
+- The view of a whole flight has the aircraft on the screen, even after sliding or across the date
+  line. *The condition* is that `flight_view` has rightly found how far north, south, east and west
+  the path goes. That the view is no wider than it should be, and when it's refused, are only tested.
 
 **A route:**
 
@@ -195,37 +198,36 @@ four of the proofs rest on a condition, which is only tested.
 - As planned, it has a leg from each waypoint that isn't skipped to the next, and no others.
 - A plan with repeated times gives the very same route as it would without its skipped waypoints.
   If its times are in order and none of its positions is bad, both are accepted or neither is.
-- `place_at` gives a place from departure to arrival, and at no other time. It takes it from the leg
-  that's being flown then.
+- `place_at` gives a place from departure to arrival, and at no other time. It uses the leg that's
+  being flown then.
 
 **A new arrival time,** on any route:
 
 - It's refused just when one of its three reasons applies, and for one that does.
 - The flight leaves when it did, and lands at exactly the time given, at the very same place.
-- At every time up to now, the aircraft is on the same great circle between two waypoints, and within
-  a trillionth of the way of where it was. That's at most 0.02 mm, but turning it into a latitude and
-  a longitude is only tested.
-- The leg that's under way is cut in two, and no leg's path or altitudes change. Each later waypoint is
-  due the same part of the way to the new arrival as it was to the old one, to a picosecond.
+- The aircraft doesn't jump. At every time up to the `now` that you give, it's as far along the same
+  leg as it was, to a trillionth of the leg, which is at most 0.02 mm. A `now` that's out of date can
+  still move the aircraft on the screen.
+- The path and its altitudes don't change. A waypoint that was due a third of the way to the old
+  arrival is due a third of the way to the new one, and so on, to a picosecond. That the stretch is
+  even between waypoints too is only tested.
 
-**The sunrises and sunsets** of any route, where "waypoint" means one that's flown, or a point at
-which a new arrival time took effect:
+**The sunrises and sunsets** of any route, with or without new arrival times:
 
-- They alternate, across the date line or not. They're in order of time, and within the flight, and
-  lead from the sun's state at departure to its state at arrival.
-- `render` gives all of the flight's events from `now` on, and no others. Those that a route keeps
-  are the same as a new search would find, and a search always ends.
-- The sun is up at each sunrise, and down at each sunset. Each has the place and the window of its
-  own time, and at a waypoint those of the leg that ends there.
-- None is missed or made up: they're just what you'd find by looking out at each waypoint and every
-  second after it. A glimpse that falls between two looks is missed. *The condition,* in
-  src/looks.stet, is that the angles are in range, that the sun's height changes no faster than the
-  Earth turns and the aircraft travels, that it doesn't jump at a look that's right at a waypoint, and
-  that the horizon dips only one way in a leg.
-- The sun is on the reported side of the great circle between the two waypoints, unless it's within
-  rounding of straight ahead or behind. An exact tie is on the right, and there's no window only if
-  the waypoints are at one place. *The condition* is that the unit vectors to the waypoints and the
-  sun have no coordinate beyond 1.01.
+- They alternate, across the date line or not. They're in order of time, and within the flight.
+- The sun is up at each sunrise, and down at each sunset. The first event is a sunset just when the
+  flight leaves in the sun, and the last is a sunrise just when it lands in the sun.
+- They're just what you'd find by looking out once a second, so a glimpse of the sun between two
+  looks is missed. The looks start afresh at each waypoint, and where a new arrival took effect.
+  *The condition* is that the sun and the horizon move smoothly, as src/looks.stet spells out. Above
+  all, the sun's height changes no faster than the Earth turns and the aircraft travels.
+- `render` and `render_view` give all of the flight's events from `now` on, and no others.
+- The events that a route keeps are those that a new search would find, and a search always ends.
+- Each has the place and the window of its own time. At a waypoint, those are from the leg that ends
+  there.
+- The sun is on the reported side, unless it's within rounding of straight ahead or behind. An exact
+  tie is on the right. A window is missing just when the leg's two waypoints are at one place.
+  *The condition* is that the unit vectors to the waypoints and the sun have no coordinate beyond 1.01.
 
 ## What's only tested
 
