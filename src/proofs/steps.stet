@@ -37,6 +37,9 @@ proof fn no_looks_left(events: [SunEvent], legs: [Leg]) {
 proof fn stays_on_track(legs: [Leg], at: Int, time: Moment) {
   require 0 <= at < legs.size, are_joined(legs), legs[at].start <= time < legs[at].end
 
+  // `is_look_stale` is ordinary code, so its list can't be as long as a proof's can.
+  require legs.size <= Size.max_items()
+
   claim if is_smooth(legs) and not is_look_stale(legs, at, time) {
     is_on_track(legs[at], time, clearance_seen(legs, at, time))
   }
