@@ -81,6 +81,8 @@ pub fn shade_into(edit frame: [u32], day: Picture, night: Picture, time: Moment,
     cosines: List.filled_by(width, x => cosine_at(view.longitude_of(x), overhead)),
   }
 
+  // Without this step, a program that calls `shade_view_into` takes minutes longer to prove.
+  prove columns.fit(day, view, overhead)
   frame.parallel_chunks(shading.strip_rows(width) * width, (start, edit strip) => {
     shade_strip(edit strip, start, day, night, view, columns, overhead)
   })
