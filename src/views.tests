@@ -69,6 +69,20 @@ test "a center may have any finite longitude" {
   expect View(1200, 600, 40.0, given, 120.0) == View(1200, 600, 40.0, same, 120.0)
 }
 
+test "a marker may have any finite longitude" {
+  view = View(1280, 720, 40.0, -171.0, 120.0)
+  expect view.mark(38.6, each(-125.0, 235.0, 595.0, -485.0)) == (1130, 374)
+  expect view.mark(35.55, -220.22) == (114, 407)
+  expect view.mark(40.0, 360.0) is none
+}
+
+test "a marker that's beyond a pole, or isn't finite, has no pixel" {
+  view = View(1280, 720, 40.0, -171.0, each(120.0, 360.0))
+  bad = each(F64.nan(), F64.infinity(), -F64.infinity())
+  expect view.mark(each(91.0, -90.01), -125.0) is none
+  expect view.mark(38.6, bad) is none and view.mark(bad, -125.0) is none
+}
+
 test "a marker lands on the pixel that was touched" (
   width: ScreenSide,
   height: ScreenSide,
