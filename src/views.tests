@@ -1,4 +1,5 @@
 import ./helpers { any_view, is_at }
+import ./route { Route, Waypoint }
 
 fn View.touch(self, column: Int, row: Int) -> Place? { @place_of(Pixel { column, row }) }
 
@@ -81,6 +82,29 @@ test "a marker that's beyond a pole, or isn't finite, has no pixel" {
   bad = each(F64.nan(), F64.infinity(), -F64.infinity())
   expect view.mark(each(91.0, -90.01), -125.0) is none
   expect view.mark(38.6, bad) is none and view.mark(bad, -125.0) is none
+}
+
+test "a view of the world marks just the positions that a route accepts, where the aircraft is" (
+  on_earth: Latitude,
+  numbers: (F64, F64),
+  seed: u32,
+) {
+  (latitude, longitude) = (each(on_earth, numbers.0), each(F64(seed) / 7.0 - 1000.0, numbers.1))
+  world = View(3600, 1800, 0.0, F64(seed), 360.0)
+  marker = world.mark(latitude, longitude)
+
+  point = Waypoint { time: Moment.epoch(), latitude, longitude, altitude: 0.0 }
+  parked = Route([point, Waypoint { ..point, time: point.time + 1s }]) catch _ {
+    expect marker is none
+    return
+  }
+
+  // A pixel is 0.1° on a side, so its center is within half of that.
+  (column, row) = marker else panic("the whole world is on the screen")
+  center = world.touch(column, row) else panic("every pixel has a place")
+  aircraft = parked.place_at(point.time) else panic("the time is during the flight")
+  expect (center.latitude - aircraft.latitude).abs() <= 0.05 + 1e-9
+  expect globe.wrapped(center.longitude - aircraft.longitude).abs() <= 0.05 + 1e-9
 }
 
 test "a marker lands on the pixel that was touched" (
