@@ -40,6 +40,7 @@ fn main() {
 | `flight_view(route, width, height)` | Returns the view of a whole flight. |
 | `render_view`, `shade_view`, `shade_view_into` | Are like the first three, with a view as the last argument. |
 | `view.pixel_of(place)` | Returns the `Pixel` for a marker, or none if it's off the screen. The edges count as on it. |
+| `view.pixel_at(latitude, longitude)` | Does the same for a waypoint, or any other position of your own. |
 | `view.place_of(Pixel { column, row })` | Returns the place of a touch, or none if it's off the screen or beyond a pole. |
 
 **Pictures** show the whole world with evenly spaced latitudes and longitudes (equirectangular),
@@ -92,6 +93,11 @@ fn screen(day: Picture, night: Picture, route: Route, now: Moment, follows: Bool
   map
 }
 ```
+
+**To mark a waypoint,** use `view.pixel_at(waypoint.latitude, waypoint.longitude)`. Like a route, it
+takes any finite longitude, so 235 is the same as -125. A latitude beyond a pole, or a number that
+isn't finite, has no pixel. Don't make a `Place { … }` of such numbers, since it only holds longitudes
+from -180 to 180.
 
 **A view** has a screen of 1 to 16,384 pixels a side, a center, and a span of 0.1° to 360° of
 longitude across the screen. Anything else is refused with a `ViewError`. North is up, a pixel covers
@@ -163,7 +169,8 @@ These are proved of the public calls, with three gaps:
 - The prover can't follow trigonometry. So where the sun and the aircraft are, and how high the sun
   is, are only tested. The rules take those as the package works them out.
 - For the same reason, four proofs rest on a *condition*, which is only tested.
-- The rules are about calls that return or fail. That a call doesn't panic is only tested.
+- The rules are about calls that return or fail. That a call doesn't panic is only tested, except for
+  `pixel_at`.
 
 A *leg* is the flight from one waypoint to the next. The *plain version* is the slow shading in
 src/plain.stet.
@@ -186,6 +193,9 @@ src/plain.stet.
   that. A kept frame is then left as it was.
 - If you touch a pixel and mark its place, the marker lands on that pixel. Every pixel on the screen
   has a place, unless its center is beyond a pole. That it's the right place is only tested.
+- `pixel_at` never panics, whatever numbers it's given. It gives no pixel beyond a pole, or for a number
+  that isn't finite, and agrees with `pixel_of` for longitudes from -180 to 180. That any other
+  longitude gets a pixel, and the right one, is only tested.
 - `View(…)` is refused just when its size, span or center is out of range, for a fault that it has.
 - The view of a whole flight has the aircraft on the screen, even after sliding or across the date
   line. *The condition* is that `flight_view` has rightly found how far north, south, east and west
@@ -256,5 +266,5 @@ src/plain.stet.
 ## What's checked at run time
 
 A few ranges are, such as that of each latitude and longitude that's returned. So a negative size
-panics, and so does a `Picture { … }` with the wrong number of pixels. `Picture(…)` reports that
-count as a failure.
+panics, and so does a `Place { … }` that's out of range, or a `Picture { … }` with the wrong number of
+pixels. `Picture(…)` reports that count as a failure.

@@ -15,6 +15,11 @@ pub fn wrapped(east: F64) -> F64 {
   if east > 180.0 { east - 360.0 } else if east < -180.0 { east + 360.0 } else { east }
 }
 
+// Like `wrapped`, but from any number of turns outside it.
+pub fn unwound(east: F64) -> F64 {
+  if -180.0 <= east <= 180.0 { east } else { wrapped(east.floor_mod(360.0)) }
+}
+
 // From the Earth's center, x points to 0°N 0°E, y to 0°N 90°E, and z to the North Pole.
 pub data Vector { x: F64, y: F64, z: F64 }
 

@@ -72,7 +72,7 @@ pub fn View.new(width: Int, height: Int, latitude: F64, longitude: F64, span: F6
   farthest = 90.0 - F64(height) / 2.0 * span / F64(width)
   center = Place {
     latitude: if farthest > 0.0 { latitude.clamp(-farthest, farthest) } else { 0.0 },
-    longitude: Longitude.of(longitude) else globe.wrapped(longitude.floor_mod(360.0)),
+    longitude: globe.unwound(longitude),
   }
 
   View { width, height, center, span }
@@ -95,6 +95,21 @@ pub fn View.pixel_of(self, place: Place) -> Pixel? {
   column = try @index_at(globe.wrapped(place.longitude - @center.longitude), @width)
   row = try @index_at(@center.latitude - place.latitude, @height)
   Pixel { column, row }
+}
+
+// Like `pixel_of`, but for a position as a waypoint gives it, with any longitude. One that's beyond
+// a pole, or has a number that isn't finite, has no pixel.
+pub fn View.pixel_at(self, latitude: F64, longitude: F64) -> Pixel? {
+  claim never panics
+  claim if not (-90.0 <= latitude <= 90.0 and longitude.is_finite()) { result is none }
+  claim if -90.0 <= latitude <= 90.0 and -180.0 <= longitude <= 180.0 {
+    result == @pixel_of(Place { latitude, longitude })
+  }
+
+  if not longitude.is_finite() { return none }
+  north = try Latitude.of(latitude)
+  east = try Longitude.of(globe.unwound(longitude))
+  @pixel_of(Place { latitude: north, longitude: east })
 }
 
 // If I touch a pixel and mark its place, the marker lands on that pixel.

@@ -4,7 +4,7 @@ import ./route { Route, Waypoint }
 fn View.touch(self, column: Int, row: Int) -> Place? { @place_of(Pixel { column, row }) }
 
 fn View.mark(self, latitude: F64, longitude: F64) -> (Int, Int)? {
-  pixel = try @pixel_of(Place { latitude, longitude })
+  pixel = try @pixel_at(latitude, longitude)
   (pixel.column, pixel.row)
 }
 

@@ -41,6 +41,7 @@ flightmap.render_view(picture(), picture(), start, route(), view()).upcoming.siz
 flightmap.shade_view(picture(), picture(), start, view()).width
 drawn((edit frame) => flightmap.shade_view_into(edit frame, picture(), picture(), start, view()))
 view().pixel_of(view().center)?.row else panic("no pixel")
+view().pixel_at(38.6, 235.0)?.row else panic("no pixel")
 view().place_of(flightmap.Pixel { column: 0, row: 0 })?.latitude else panic("no place")
 END
 
