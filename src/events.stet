@@ -300,3 +300,22 @@ spec fn is_on_side(side: Side, from: Vector, to: Vector, toward: Vector) -> Bool
     }
   }
 }
+
+// A passenger is told no side just when the two waypoints are under 100 meters apart. That goes for
+// every piece of the way between them, however short new arrival times have cut it.
+pub proof fn only_a_parked_aircraft_has_no_window(flight: Route, from: Waypoint, to: Waypoint) {
+  claim every event in flight.known_events {
+    every leg in flight.legs {
+      if leg.is_between(from, to) and leg.start < event.time <= leg.end {
+        (event.window is none) == are_under_100_meters_apart(from.up(), to.up())
+      }
+    }
+  } by {
+    seen_with_its_window(event, leg, from, to)
+  }
+}
+
+// The prover can't follow `atan2`, so it has to be told that places within 6 mm count too.
+spec fn are_under_100_meters_apart(a: Vector, b: Vector) -> Bool {
+  a.angle_to(b) * 6_371_000.0 < 100.0 or not (a.cross(b).length() > 1e-9)
+}

@@ -66,7 +66,7 @@ fn travel(from: Spot, course: F64, arc: F64) -> Spot {
   Spot { north, east: from.east + eastward.atan2(arc.cos() - from.north.sin() * north.sin()) }
 }
 
-data Look { time: Moment, here: Spot, is_sun_up: Bool, degrees_right_of_nose: F64 }
+data Look { time: Moment, here: Spot, is_sun_up: Bool, is_parked: Bool, degrees_right_of_nose: F64 }
 
 fn look_out(from: Waypoint, to: Waypoint, time: Moment) -> Look {
   (start, end) = (spot(from.latitude, from.longitude), spot(to.latitude, to.longitude))
@@ -82,6 +82,7 @@ fn look_out(from: Waypoint, to: Waypoint, time: Moment) -> Look {
     time,
     here,
     is_sun_up: (distance(here, sun) - dip).to_degrees() < 90.833,
+    is_parked: distance(start, end) * 6_371_000.0 < 100.0,
     degrees_right_of_nose: ((bearing(here, sun) - heading).to_degrees() + 180.0).floor_mod(360.0)
       - 180.0,
   }
@@ -115,7 +116,8 @@ fn expect_to_match_the_model(waypoints: [Waypoint]) {
 }
 
 fn expect_the_same_window(event: SunEvent, look: Look) {
-  window = event.window else panic("a moving aircraft has a window")
+  expect (event.window is none) == look.is_parked
+  window = event.window else return
   expect (window.side is :right) == (look.degrees_right_of_nose > 0.0)
   expect window.degrees_from_nose.is_near(look.degrees_right_of_nose.abs(), 0.001)
 }
@@ -142,10 +144,25 @@ test "so does a flight of 48 hours, or just under" (seed: u32) {
   expect_to_match_the_model(waypoints)
 }
 
+test "so does a flight whose legs are under or over 100 meters, whatever they climb" (seed: u32) {
+  set_time_limit(120s)
+  var waypoints = any_flight(seed), rng = random.new(seed)
+  for at in 1..waypoints.size {
+    meters = [0.0, rng.float(), 99.99, 100.01, rng.float() * 200.0][rng.below(5)]
+    last = spot(waypoints[at - 1].latitude, waypoints[at - 1].longitude)
+    next = travel(last, (rng.float() * 360.0).to_radians(), meters / 6_371_000.0)
+    waypoints[at].latitude = next.north.to_degrees()
+    waypoints[at].longitude = next.east.to_degrees()
+  }
+
+  expect_to_match_the_model(waypoints)
+}
+
 test "so does a flight whose legs are shorter than a second" {
+  degrees = each(0.0007, 0.001)  // That's 78 or 111 meters.
   waypoints = List.filled_by(2000, at => Waypoint {
     time: Moment.from_seconds(1_805_522_400) + at * 300ms,  // From 06:00 on 20 March 2027.
-    latitude: 0.0007 * F64(at),
+    latitude: degrees * F64(at),
     longitude: 0.0,
     altitude: 0.0,
   })

@@ -24,6 +24,12 @@ proof fn seen_on_its_side(event: SunEvent, leg: Leg, from: Waypoint, to: Waypoin
   }
 }
 
+proof fn seen_with_its_window(event: SunEvent, leg: Leg, from: Waypoint, to: Waypoint) {
+  require leg.is_between(from, to), is_seen(event, leg), leg.start < event.time <= leg.end
+
+  claim (event.window is none) == are_under_100_meters_apart(from.up(), to.up())
+}
+
 proof fn wing_tells_the_side(side: Side, from: Vector, to: Vector, toward: Vector) {
   spec axis = from.cross(to)
 
