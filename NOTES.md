@@ -12,7 +12,8 @@
 4. Sunrises and sunsets alternate, in order of time, even across the date line.
 5. I'm told of every sunrise and sunset on my flight, except perhaps a pair that's under a second
    apart, and of none that doesn't happen.
-6. If I look out of the side that I'm told, the sun is on that side.
+6. If I look out of the side that I'm told, the sun is on that side. I'm told none just when the two
+   waypoints are under 100 meters apart.
 7. A plan with repeated times tells me just what the same plan would without its skipped waypoints.
 8. A route is accepted only if it has no fault, and so never lasts over 48 hours. A refusal names a
    fault that it really has, by my own numbering.
@@ -42,7 +43,7 @@
 - A new arrival's `now` may be earlier than the last one's. It applies to the route as it stands.
 - A new arrival rounds the times in between down to a picosecond, so even a flight that's squeezed
   into a microsecond keeps its whole path and its view, and can be stretched back.
-- Waypoints that are within about 6 mm of each other are at one place.
+- The aircraft doesn't move between waypoints that are within about 6 mm of each other.
 - The horizon is at sea level, with no mountains or clouds. Below sea level it doesn't dip.
 - An event's time is within a second after the model's sun crosses the horizon. A sun that's already
   up at departure isn't reported as a sunrise.

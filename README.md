@@ -51,10 +51,13 @@ least 18° down. In between, the map goes through gold, orange, rose, violet and
 **A route** is two or more waypoints in order of time, with altitudes in meters. The aircraft flies a
 great circle between them. A sunrise or sunset is when the sun's top edge crosses the horizon as seen
 from the cabin. Its `window` has the side, left or right, and `degrees_from_nose`, which tells you if
-the sun is too far ahead or behind to see well. There's no window between two waypoints that are at
-one place, whether the aircraft is parked or holding. The solar model is good to about 0.01° from
+the sun is too far ahead or behind to see well. The solar model is good to about 0.01° from
 1950 to 2050. The light bends as it does at sea level, so at cruising height an almanac's time differs
 from ours, usually by a minute or two and sometimes by much more.
+
+**There's no window** between two flown waypoints that are under 100 meters apart over the ground,
+whether the aircraft is parked, holding or just has waypoints that close. It's the waypoints that
+count, whatever new arrival times you give. Right at 100 meters, rounding may decide.
 
 **Waypoints may share a time,** as in a plan that's timed in whole minutes. The first of them is flown
 and the others are skipped, but at the arrival time the last is flown, so that the flight still begins
@@ -236,8 +239,10 @@ src/plain.stet.
 - Each has the place and the window of its own time. At a waypoint, those are from the leg that ends
   there.
 - The sun is on the reported side, unless it's within rounding of straight ahead or behind. An exact
-  tie is on the right. A window is missing just when the leg's two waypoints are at one place.
-  *The condition* is that the unit vectors to the waypoints and the sun have no coordinate beyond 1.01.
+  tie is on the right. *The condition* is that the unit vectors to the waypoints and the sun have no
+  coordinate beyond 1.01.
+- A window is missing just when the leg's two waypoints are under 100 meters apart. Measuring that
+  distance is only tested.
 
 ## What's only tested
 

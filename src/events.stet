@@ -21,10 +21,14 @@ pub data SunEvent {
   kind: SunEventKind,
   time: Moment,
   place: Place,
-  window: Window?,  // This is none if the aircraft stays at one place, parked or holding.
+  window: Window?,  // This is none between waypoints that are under 100 meters apart.
 }
 
 const earth_radius = 6_371_000.0  // In meters.
+
+// Waypoints that are fewer meters apart may be two fixes of one gate, which say nothing of the way
+// that the aircraft faces.
+const least_travel = 100.0
 
 // How far the sun's center is below the horizon when its top edge appears, in degrees. It's the
 // sun's radius, and the bending of its light by the air.
@@ -217,13 +221,14 @@ fn event_at(leg: Leg, time: Moment, kind: SunEventKind) -> SunEvent {
 }
 
 fn window_at(leg: Leg, time: Moment) -> Window? {
-  claim (result is none) == (leg.left is none)
+  claim (result is none) == (leg.left is none or leg.arc * 6_371_000.0 < 100.0)
 
   // A sun that's exactly ahead or behind is on the right.
   claim if result is some(window) and leg.left is some(wing) {
     (window.side == :left) == (sun.direction(time).dot(wing) > 0.0)
   }
 
+  if leg.arc * earth_radius < least_travel { return none }
   left = try leg.left
   toward_sun = sun.direction(time)
   leftward = toward_sun.dot(left)

@@ -21,6 +21,11 @@ test "two fixes that are under 100 meters apart give no window, though the aircr
   expect is_at(at_the_gate(51.4708).place_at(utc("2027-06-21 15:00")), 51.4704, -0.45)
 }
 
+test "nor do they give one if a new arrival makes the aircraft hurry" {
+  hurried = at_the_gate(51.4708).with_arrival(utc("2027-06-21 20:22"), utc("2027-06-21 20:23"))
+  expect sunset_window(hurried) is none
+}
+
 test "two that are farther apart give one, however little is left after a new arrival" {
   (latitude, side, degrees) = each((51.471, Side.left, 48.9), (51.469, Side.right, 131.1))
   plan = at_the_gate(latitude)
