@@ -138,6 +138,21 @@ test "after an estimate each minute, the route still has every place that was sh
   expect is_at(route.place_at(route.arrival()), 38.6, -125.0)
 }
 
+test "the same estimate, four times a second, changes neither the events nor the places" {
+  first = pacific().with_arrival(at("08:30"), at("17:30"))
+  expect has_night(first, at("09:41") + 25s, at("14:10") + 58s)
+
+  var route = first, now = at("08:30")
+  for _ in 0..20_000 {
+    now += 250ms
+    route = route.with_arrival(now, first.arrival())
+    expect sun_events(route) == sun_events(first)
+    for time in [now - 10m, now, now + 5h] { expect route.place_at(time) == first.place_at(time) }
+  }
+
+  expect route.with_arrival(at("17:30"), at("17:30")) fails :already_landed
+}
+
 test "a flight at either end of the clock takes a new arrival" {
   forever = Duration.from_ms(1 << 60)
   start = each(Moment.epoch() - forever, Moment.epoch() + forever - 48h)
