@@ -33,6 +33,9 @@ pub fn Route.with_arrival(self, now: Moment, arrival: Moment) -> Route fails Arr
     result.departure() == @departure() and result.arrival() == arrival
   }
 
+  // An arrival that the route already has leaves no trace, so it can't affect any later call.
+  claim if succeeds and arrival == @arrival() { identical(result, self) }
+
   // Once the leg that's under way is cut, nothing changes but when each leg is due.
   claim if succeeds {
     change = Stretch { from: max(now, @departure()), old_arrival: @arrival(), new_arrival: arrival }
