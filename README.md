@@ -68,12 +68,16 @@ different times, and a waypoint that's earlier than the one before it is refused
 **The longest flight** is 48 hours. A route that lasts any longer is refused with `too_long`, which
 names the first waypoint that's more than 48 hours after the departure.
 
-**A new arrival time** goes in with `route = route.with_arrival(now, arrival)`, as often as you like.
-Up to `now`, the flight is as it was. The rest follows the same path at the same altitudes, stretched
-or squeezed evenly in time, from the departure if it hasn't left yet. It's refused with an
-`ArrivalError`: `already_landed` from the old arrival on, `too_early` unless the new one is after both
-`now` and the departure, and `too_long` if it's over 48 hours after the departure. A call takes about
-0.1 ms, even after hundreds of others, and the route that you call it on is unchanged.
+**A new arrival time** goes in with `route = route.with_arrival(now, arrival)`. Up to `now`, the
+flight is as it was. The rest follows the same path at the same altitudes, stretched or squeezed
+evenly in time, from the departure if it hasn't left yet. It's refused with an `ArrivalError`:
+`already_landed` from the old arrival on, `too_early` unless the new one is after both `now` and the
+departure, and `too_long` if it's over 48 hours after the departure. The route that you call it on is
+unchanged.
+
+**Pass the same arrival as often as you like,** until the flight has landed. It changes nothing, and
+slows no later call. A different one takes about 0.1 ms, even after hundreds of others. But thousands
+of different estimates do get slower: 2,000 take about a second in all, and 20,000 over a minute.
 
 ## Panning and zooming
 
@@ -217,6 +221,7 @@ src/plain.stet.
 **A new arrival time,** on any route:
 
 - It's refused just when one of its three reasons applies, and for one that does.
+- If it's accepted and is the arrival that the route already has, you get the very same route.
 - The flight leaves when it did, and lands at exactly the time given, at the very same place.
 - The aircraft doesn't jump. At every time up to the `now` that you give, it's as far along the same
   leg as it was, to a trillionth of the leg, which is at most 0.02 mm. A `now` that's out of date can

@@ -36,8 +36,8 @@ pub fn Route.with_arrival(self, now: Moment, arrival: Moment) -> Route fails Arr
   // An arrival that the route already has leaves no trace, so it can't affect any later call.
   claim if succeeds and arrival == @arrival() { identical(result, self) }
 
-  // Once the leg that's under way is cut, nothing changes but when each leg is due.
-  claim if succeeds {
+  // For any other, once the leg that's under way is cut, nothing changes but when each leg is due.
+  claim if succeeds and arrival != @arrival() {
     change = Stretch { from: max(now, @departure()), old_arrival: @arrival(), new_arrival: arrival }
     cut = cut_at(@legs, change.from)
     result.legs.size == cut.size and every i, leg in cut { change.turns(leg, result.legs[i]) }
@@ -47,6 +47,7 @@ pub fn Route.with_arrival(self, now: Moment, arrival: Moment) -> Route fails Arr
   if now >= @arrival() { fail :already_landed }
   if arrival <= from { fail :too_early }
   if arrival - @departure() > longest_flight { fail :too_long }
+  if arrival == @arrival() { return self }
 
   stretch = Stretch { from, old_arrival: @arrival(), new_arrival: arrival }
   pieces = cut_at(@legs, from)
@@ -181,7 +182,9 @@ pub proof fn new_arrival_makes_no_jump(
       and (next.legs[at].progress(time) - route.legs[at].progress(time)).abs() <= 1e-12
   }
 
-  if route.with_arrival(now, arrival) returns next {
+  if arrival == route.arrival() {
+    progress_is_finite(route.legs[at], time)
+  } else if route.with_arrival(now, arrival) returns next {
     (leg, from) = (route.legs[at], max(now, route.departure()))
     stretch = Stretch { from, old_arrival: route.arrival(), new_arrival: arrival }
     past_is_kept(leg, cut_at(route.legs, from)[at], next.legs[at], stretch, time)

@@ -72,8 +72,16 @@ proof fn past_is_kept(leg: Leg, piece: Leg, moved: Leg, stretch: Stretch, time: 
       leg.seconds(),
     )
   } else {
-    prove leg.progress(time).abs() <= 3.0
+    progress_is_finite(leg, time)
   }
+}
+
+proof fn progress_is_finite(leg: Leg, time: Moment) {
+  require leg.start <= time <= leg.end
+
+  claim leg.progress(time).abs() <= 3.0
+
+  if leg.start < time { seconds_are_in_range(leg, time) }
 }
 
 proof fn seconds_are_in_range(leg: Leg, time: Moment) {
