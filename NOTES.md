@@ -1,9 +1,7 @@
 # Notes
 
 ## Open questions about the spec
-- May a new arrival time make a flight last over 48 hours? The ticket gives only two reasons to refuse
-  one, and says that no speed is too slow, but it doesn't lift rule 8. So the rule is kept, and such
-  an arrival is refused for a third reason, `too_long`.
+None.
 
 ## Rules that must always hold
 1. Where it's full daylight, the map is exactly the day picture's pixel, in every view too.
@@ -23,10 +21,12 @@
     where it was.
 12. With a new arrival time, the flight still leaves when it did, and lands at the same airport at
     exactly the time that I gave.
+13. A program that uses the package can be released.
+14. Any position that a route accepts can be marked without a panic.
 
 ## Other rules that a user would notice
-- A pixel is shaded for the place at its center, by the light on the ground. From the cabin, a
-  sunrise comes about a quarter of an hour earlier than the map shows it.
+- A pixel is shaded for the place at its center, by the light on the ground. The cabin's sunrise and
+  sunset can be hours from the map's.
 - In twilight, alpha fades from the day picture's to the night picture's. A color that would be
   brighter than 255 stays at 255.
 - Without a view, a picture with no pixels gives a map with no pixels.
@@ -40,7 +40,6 @@
 - If a route has several faults, the error may name any one of them.
 - A route that's too long is refused at once, however far off its dates are.
 - Once the flight has landed, a new arrival is refused for that, whatever else is wrong with it.
-- A new arrival's `now` may be earlier than the last one's. It applies to the route as it stands.
 - A new arrival rounds the times in between down to a picosecond, so even a flight that's squeezed
   into a microsecond keeps its whole path and its view, and can be stretched back.
 - The aircraft doesn't move between waypoints that are within about 6 mm of each other.

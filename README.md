@@ -3,7 +3,8 @@
 A Stet package that shades a seatback world map with daylight, twilight and city lights, and tells
 passengers when and on which side the sun will appear. It reads no clock and no files.
 
-Add it to a program with `stet add PATH_TO_THIS_FOLDER seatback/flightmap`.
+Add it to a program with `stet add PATH_TO_THIS_FOLDER seatback/flightmap`. The first `stet prove` or
+`stet release` on a machine takes a few minutes, since it proves the package's code that you use.
 
 ```stet
 import seatback/flightmap { Picture, Route, Waypoint }
@@ -51,13 +52,17 @@ least 18° down. In between, the map goes through gold, orange, rose, violet and
 **A route** is two or more waypoints in order of time, with altitudes in meters. The aircraft flies a
 great circle between them. A sunrise or sunset is when the sun's top edge crosses the horizon as seen
 from the cabin. Its `window` has the side, left or right, and `degrees_from_nose`, which tells you if
-the sun is too far ahead or behind to see well. The solar model is good to about 0.01° from
-1950 to 2050. The light bends as it does at sea level, so at cruising height an almanac's time differs
-from ours, usually by a minute or two and sometimes by much more.
+the sun is too far ahead or behind to see well. The solar model is good to about 0.01° from 1950
+to 2050. The light bends as it does at sea level, so at cruising height an almanac's time differs from
+ours, usually by a minute or two and sometimes by much more.
 
 **There's no window** between two flown waypoints that are under 100 meters apart over the ground,
 whether the aircraft is parked, holding or just has waypoints that close. It's the waypoints that
 count, whatever new arrival times you give. Right at 100 meters, rounding may decide.
+
+**A plan needs its climb and descent.** One of just two airports is flown at their height.
+
+**The cabin's sunrise and sunset can be hours from the map's,** which shows the light on the ground.
 
 **Waypoints may share a time,** as in a plan that's timed in whole minutes. The first of them is flown
 and the others are skipped, but at the arrival time the last is flown, so that the flight still begins
@@ -78,6 +83,13 @@ unchanged.
 **Pass the same arrival as often as you like,** until the flight has landed. It changes nothing, and
 slows no later call. A different one takes about 0.1 ms, even after hundreds of others. But thousands
 of different estimates do get slower: 2,000 take about a second in all, and 20,000 over a minute.
+
+**Once the arrival has passed,** a new one is refused, even if the last was a mistake. The way back is
+to give an earlier `now`, such as that of the last accepted estimate.
+
+**An earlier `now` is allowed.** It applies to the route as it stands, and may move the aircraft.
+
+**A late departure needs a new plan,** since a new arrival never moves the departure.
 
 ## Panning and zooming
 
@@ -271,6 +283,10 @@ src/plain.stet.
   that were taken before any tuning, with `STET_CORES` at 1, 2, 3 and 16, and without AVX-512. None of
   this has been run on ARM.
 - The demo prints and draws what it should, and the examples above run in a project of their own.
+- New programs that add the package prove and release: the first example, and one that makes every
+  call in the table. That's test/release.sh. Before you ship a change, run slow/first_release.sh too,
+  which starts from an empty cache, and also releases each call by itself.
+- A generated position is marked just when a route accepts it, and where the aircraft would be.
 - Generated pictures, times and routes cause no panic.
 
 ## What's checked at run time

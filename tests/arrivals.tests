@@ -91,6 +91,15 @@ test "a new arrival is refused once the flight has landed, or if it's too early"
   expect pacific().with_arrival(at("17:00") - 1us, at("18:00")).arrival() == at("18:00")
 }
 
+test "a mistaken arrival that has passed is mended with an earlier now" {
+  mistaken = pacific().with_arrival(at("12:00"), at("12:02"))
+  expect mistaken.with_arrival(at("12:03"), at("17:00")) fails :already_landed
+
+  mended = mistaken.with_arrival(at("12:00"), at("17:00"))
+  expect passes(mended, "12:03", 47.051, -179.935)
+  expect has_night(mended, at("09:40") + 16s, at("14:03") + 16s)
+}
+
 test "a new arrival may be 48 hours after the departure, and not a microsecond more" {
   (now, limit) = (each(at("07:00"), at("12:00")), at("08:00") + 48h)
   expect pacific().with_arrival(now, limit).arrival() == limit
