@@ -201,9 +201,13 @@ pub fn Route.new(waypoints: [Waypoint]) -> Route fails RouteError {
   flown = flown_indexes(waypoints)
   var legs = List<Leg>()
   for at in 1..flown.size {
-    // There's a leg for each pair of flown waypoints so far, and none of those is opposite.
+    // There's a leg for each pair of flown waypoints so far.
     invariant legs.size == at - 1
+
+    // Each joins its pair.
     invariant every i, leg in legs { leg.joins(waypoints[flown[i]], waypoints[flown[i + 1]]) }
+
+    // None of those pairs is opposite.
     invariant every i in 1..at {
       not are_opposite(waypoints[flown[i - 1]], waypoints[flown[i]])
     }

@@ -109,12 +109,15 @@ fn shade_strip(
   var day_row = List.filled(width, u32(0)), night_row = List.filled(width, u32(0))
   var done: Size = 0, row = start / width, gathered: Size? = none
   while done < strip.size {
-    // The rows so far are right, and the buffers still hold the row that was gathered last.
+    // Only whole rows have been drawn.
     invariant start + done == row * width and done <= strip.size
+
+    // Each of their pixels is right.
     invariant every x in 0..done {
       keeps_the_rules_at(strip[x], day, night, view, start + x, overhead)
     }
 
+    // The buffers still hold the row that was gathered last.
     invariant if gathered is some(last) {
       is_gathered(day_row, day, last, columns.sources)
         and is_gathered(night_row, night, last, columns.sources)
