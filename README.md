@@ -283,9 +283,9 @@ src/plain.stet.
   that were taken before any tuning, with `STET_CORES` at 1, 2, 3 and 16, and without AVX-512. None of
   this has been run on ARM.
 - The demo prints and draws what it should, and the examples above run in a project of their own.
-- New programs that add the package prove and release: the first example, and one that makes every
-  call in the table. That's test/release.sh. Before you ship a change, run slow/first_release.sh too,
-  which starts from an empty cache, and also releases each call by itself.
+- New programs that add the package prove and release. test/release.sh tries one with every call that
+  takes no pictures. Before you ship a change, run slow/first_release.sh too. It starts from an empty
+  cache, and also tries the first example, all the table's calls together, and each by itself.
 - A generated position is marked just when a route accepts it, and where the aircraft would be.
 - Generated pictures, times and routes cause no panic.
 

@@ -6,4 +6,4 @@ set -eu
 cache=$(mktemp -d)
 trap 'rm -rf "$cache"' EXIT
 
-STET_CACHE=$cache test/release.sh --each-call
+STET_CACHE=$cache test/release.sh --all

@@ -19,12 +19,6 @@ ship() (
   out/main > "$work/printed"
 )
 
-awk '/^```$/ { exit } inside; /^```stet$/ { inside = 1 }' README.md | ship
-diff - "$work/printed" <<END
-sunset at 2027-06-21T09:40:16.000Z, on the left
-sunrise at 2027-06-21T14:03:16.000Z, on the left
-END
-
 # Each of these is a number, which the program prints so that the call isn't dropped.
 cat > "$work/calls" <<'END'
 flightmap.render(picture(), picture(), start, route()).upcoming.size
@@ -77,12 +71,21 @@ END
   echo '}'
 }
 
+grep -v 'picture()' "$work/calls" | program | ship
+
+# The shading takes a new program minutes to prove, so the rest is left to slow/first_release.sh.
+[ "${1:-}" = --all ] || exit 0
+
+awk '/^```$/ { exit } inside; /^```stet$/ { inside = 1 }' README.md | ship
+diff - "$work/printed" <<END
+sunset at 2027-06-21T09:40:16.000Z, on the left
+sunrise at 2027-06-21T14:03:16.000Z, on the left
+END
+
 program < "$work/calls" | ship
 
-# What's proved depends on which code a program reaches, so slow/ also tries each call by itself.
-if [ "${1:-}" = --each-call ]; then
-  while read -r call; do
-    echo "Releasing just $call"
-    echo "$call" | program | ship
-  done < "$work/calls"
-fi
+# What's proved depends on which code a program reaches, so each call is also tried by itself.
+while read -r call; do
+  echo "Releasing just $call"
+  echo "$call" | program | ship
+done < "$work/calls"
