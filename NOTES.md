@@ -4,50 +4,48 @@
 None.
 
 ## Rules that must always hold
-1. Where it's full daylight, the map is exactly the day picture's pixel, in every view too.
-2. Where it's full night, the map is exactly the night picture's pixel, in every view too.
-3. The fast shading is never more than one color level from the plain version, in every view too.
-4. Sunrises and sunsets alternate, in order of time, even across the date line.
-5. I'm told of every sunrise and sunset on my flight, except perhaps a pair that's under a second
-   apart, and of none that doesn't happen.
-6. If I look out of the side that I'm told, the sun is on that side. I'm told none just when the two
+1. On the whole map and in every view, a pixel is exactly the day picture's in full daylight, exactly
+   the night picture's in full night, and never more than one color level from the plain version.
+2. I'm told of every sunrise and sunset on my flight, except perhaps a pair that's under a second
+   apart, and of none that doesn't happen. They alternate, in order of time, even across the date line.
+3. If I look out of the side that I'm told, the sun is on that side. I'm told none just when the two
    waypoints are under 100 meters apart.
-7. A plan with repeated times tells me just what the same plan would without its skipped waypoints.
-8. A route is accepted only if it has no fault, and so never lasts over 48 hours. A refusal names a
+4. A plan with repeated times tells me just what the same plan would without its skipped waypoints.
+5. A route is accepted only if it has no fault, and so never lasts over 48 hours. A refusal names a
    fault that it really has, by my own numbering.
-9. If I touch a pixel and mark its place, the marker lands on that pixel.
-10. The view of my whole flight has the aircraft on the screen from departure to arrival.
-11. A new arrival time never makes the aircraft jump. At every time up to now, it's within a meter of
-    where it was.
-12. With a new arrival time, the flight still leaves when it did, and lands at the same airport at
-    exactly the time that I gave.
-13. A program that uses the package can be released.
-14. Any position that a route accepts can be marked without a panic.
+6. Any position that a route accepts can be marked without a panic. If I touch a pixel and mark its
+   place, the marker lands on that pixel.
+7. The view of my whole flight has the aircraft on the screen from departure to arrival.
+8. With a new arrival time, the flight leaves when it did, and lands at the same airport at exactly the
+   time that I gave. The aircraft never jumps: at every time up to now, it's within a meter of where
+   it was.
+9. A program that uses the package can be released.
 
 ## Other rules that a user would notice
-- A pixel is shaded for the place at its center, by the light on the ground. The cabin's sunrise and
-  sunset can be hours from the map's.
+
+### Maps
+- A pixel of the whole map is shaded for the place at its center.
 - In twilight, alpha fades from the day picture's to the night picture's. A color that would be
   brighter than 255 stays at 255.
 - Without a view, a picture with no pixels gives a map with no pixels.
-- Any finite longitude is accepted, so 190 is the same as -170. Longitudes that are returned are
-  from -180 to 180.
-- A route is refused if a latitude is beyond a pole or a number isn't finite, even at a waypoint that
-  would be skipped.
-- A route is refused if two waypoints that are flown one after the other are exactly opposite each
-  other on the Earth. The error names the second.
+
+### Routes
+- A bad position is refused even at a waypoint that would be skipped.
+- The error for two waypoints that are opposite each other names the second.
 - A route with fewer than two different times is refused for having too few waypoints.
-- If a route has several faults, the error may name any one of them.
 - A route that's too long is refused at once, however far off its dates are.
-- Once the flight has landed, a new arrival is refused for that, whatever else is wrong with it.
 - A new arrival rounds the times in between down to a picosecond, so even a flight that's squeezed
   into a microsecond keeps its whole path and its view, and can be stretched back.
 - The aircraft doesn't move between waypoints that are within about 6 mm of each other.
+
+### Sunrises and sunsets
 - The horizon is at sea level, with no mountains or clouds. Below sea level it doesn't dip.
 - An event's time is within a second after the model's sun crosses the horizon. A sun that's already
   up at departure isn't reported as a sunrise.
 - A sun that's exactly ahead or behind is reported on the right.
 - An event right at a waypoint has the window of the leg that ends there.
+
+### Views
 - A place on the border between two of a view's pixels is in the one to the right or below, give or
   take rounding. At a span of 360°, the meridian that's on both edges may be at either.
 - A place within a billionth of a degree of the screen's edge is on the screen, so that rounding
@@ -56,6 +54,8 @@ None.
   that's transparent, and has no place of its own.
 - A path that's exactly as tall as the screen at 360° is accepted, and one that's exactly 0.1° from a
   pole gets a span of 360°.
-- If a view has several faults, the error may name any one of them. A screen of a bad size is
-  refused for that, and never for the flight's height.
-- A frame is the screen's size if it has as many pixels.
+
+### Several faults at once
+- The error for a route, a new arrival or a view may name any one of its faults, with two exceptions.
+  Once the flight has landed, a new arrival is refused for that. A screen of a bad size is refused for
+  that, and never for the flight's height.
