@@ -45,6 +45,15 @@ test "opaque pictures give an opaque map, and bright ones don't wrap around to d
   expect map.pixels.all(pixel => pixel.be_bytes().all(level => level > 100))
 }
 
+test "a single pixel fades from an opaque day to a transparent night" {
+  (day, night) = (Picture(1, 1, [0xff1d_569c]), Picture(1, 1, [0x0003_0716]))
+  expect shade(day, night, utc("2027-06-21 12:00")) == day
+  expect shade(day, night, utc("2027-06-21 23:00")) == night
+
+  dusk = shade(day, night, utc("2027-06-21 18:15"))
+  expect plain.levels_apart(dusk.pixels[0], 0x7f_5e_31_4f) <= 1  // 127, 94, 49 and 79.
+}
+
 test "nothing of a frame's last map is left" {
   (day, night, time) = (noise(50, 9, 1), noise(50, 9, 2), utc("2027-01-07 06:00"))
   var frame = noise(50, 9, 3).pixels

@@ -44,6 +44,13 @@ test "a view that's taller than the world is centered on the equator" {
   }
 }
 
+test "a marker right by a pole may be in a pixel that has no place of its own" {
+  view = View(101, 60, 0.0, 0.0, 360.0)
+  expect view.mark(89.5, 0.0) == (50, 4)
+  expect view.touch(50, 4) is none
+  expect is_at(view.touch(50, 5), 87.327, 0.0, 0.001)
+}
+
 test "a row that's centered right on a pole isn't beyond it" {
   for last_row in 1..=8192 {
     view = View(2 * last_row, last_row + 1, 0.0, 0.0, 360.0)

@@ -91,6 +91,10 @@ test "a new arrival is refused once the flight has landed, or if it's too early"
   expect pacific().with_arrival(at("17:00") - 1us, at("18:00")).arrival() == at("18:00")
 }
 
+test "a flight that has landed is refused for that, even if the new arrival is also too long" {
+  expect pacific().with_arrival(at("17:30"), utc("2027-06-24 08:00")) fails :already_landed
+}
+
 test "a mistaken arrival that has passed is mended with an earlier now" {
   mistaken = pacific().with_arrival(at("12:00"), at("12:02"))
   expect mistaken.with_arrival(at("12:03"), at("17:00")) fails :already_landed
@@ -98,6 +102,22 @@ test "a mistaken arrival that has passed is mended with an earlier now" {
   mended = mistaken.with_arrival(at("12:00"), at("17:00"))
   expect passes(mended, "12:03", 47.051, -179.935)
   expect has_night(mended, at("09:40") + 16s, at("14:03") + 16s)
+}
+
+test "an estimate with an earlier now is accepted, and may move the aircraft" {
+  delayed = pacific().with_arrival(at("12:00"), at("18:00"))
+  expect passes(delayed, "12:05", 47.075, -179.705)
+
+  route = delayed.with_arrival(at("11:55"), at("17:00"))
+  expect passes(route, "12:05", 47.107, -179.382)
+  expect sun_events(route) is [_, rise] and happens(rise, :sunrise, at("14:03") + 3s)
+}
+
+test "a delay at the gate stretches the wait there, and doesn't move the departure" {
+  plan = Route([fix("08:00", 51.47, -0.45), fix("09:00", 51.47, -0.45), fix("10:00", 49.01, 2.55)])
+  route = plan.with_arrival(at("08:30"), at("13:00"))
+  expect route.departure() == at("08:00")
+  expect passes(route, "10:00", 51.47, -0.45) and passes(route, "11:30", 50.25, 1.089)
 }
 
 test "a new arrival may be 48 hours after the departure, and not a microsecond more" {
