@@ -62,13 +62,14 @@ fn cut_at(legs: [Leg], time: Moment) -> List<Leg> {
   proved require is_flight(legs)
 
   claim is_flight(result)
-  claim result[0].start == legs[0].start and result[result.size - 1].end == legs[legs.size - 1].end
+  claim result[0].start.moment == legs[0].start.moment
+    and result[result.size - 1].end.moment == legs[legs.size - 1].end.moment
   claim result.size == legs.size + if legs.any(leg => leg.is_under_way(time)) { 1 } else { 0 }
   claim every i, leg in legs {
     if leg.is_under_way(time) {
       leg.is_cut_into(result[i], result[i + 1], time)
     } else {
-      identical(leg, result[if leg.start < time { i } else { i + result.size - legs.size }])
+      identical(leg, result[if leg.start.moment < time { i } else { i + result.size - legs.size }])
     }
   }
 
@@ -77,24 +78,20 @@ fn cut_at(legs: [Leg], time: Moment) -> List<Leg> {
   legs[..at] + [legs[at].before(time), legs[at].after(time)] + legs[at + 1..]
 }
 
-fn Leg.is_under_way(self, time: Moment) -> Bool { @start < time and not @ends_by(time) }
-
-fn Leg.ends_by(self, time: Moment) -> Bool { @end < time or (@end == time and @end_lag == 0) }
+fn Leg.is_under_way(self, time: Moment) -> Bool { @start < Instant(time) < @end }
 
 fn Leg.before(self, time: Moment) -> Leg {
-  Leg { ..self, end: time, end_lag: 0, end_progress: @progress(time) }
+  Leg { ..self, end: Instant(time), end_progress: @progress(time) }
 }
 
 fn Leg.after(self, time: Moment) -> Leg {
-  Leg { ..self, start: time, start_lag: 0, start_progress: @progress(time) }
+  Leg { ..self, start: Instant(time), start_progress: @progress(time) }
 }
 
 fn Leg.stretched(self, stretch: Stretch) -> Leg {
-  claim if @ends_by(stretch.old_arrival) { stretch.turns(self, result) }
+  claim if @end <= Instant(stretch.old_arrival) { stretch.turns(self, result) }
 
-  (start, start_lag) = stretch.move(@start, @start_lag)
-  (end, end_lag) = stretch.move(@end, @end_lag)
-  Leg { ..self, start, start_lag, end, end_lag }
+  Leg { ..self, start: stretch.move(@start), end: stretch.move(@end) }
 }
 
 data Stretch { from: Moment, old_arrival: Moment, new_arrival: Moment }
@@ -102,34 +99,37 @@ data Stretch { from: Moment, old_arrival: Moment, new_arrival: Moment }
 
 // Returns when a point of the flight is now due, given when it was. It's rounded down to a
 // picosecond, so nothing but the end of the last leg is ever moved to the arrival.
-fn Stretch.move(self, time: Moment, lag: Picoseconds) -> (Moment, Picoseconds) {
-  claim if picoseconds(time, lag) <= picoseconds(@old_arrival, 0) {
-    picoseconds(result.0, result.1) == @due(picoseconds(time, lag))
+fn Stretch.move(self, time: Instant) -> Instant {
+  claim if time <= Instant(@old_arrival) { @moves(time, result) }
+
+  if time.moment < @from { return time }
+
+  old_wait = time.picoseconds_since(@from)
+  wait = Int(old_wait * (@new_arrival - @from).micros() / (@old_arrival - @from).micros())
+  prove if time <= Instant(@old_arrival) {
+    0 <= wait <= Instant(@new_arrival).picoseconds_since(@from)
   }
 
-  if time < @from { return (time, lag) }
-
-  old_wait = picoseconds(time, lag) - picoseconds(@from, 0)
-  wait = Int(old_wait * (@new_arrival - @from).micros() / (@old_arrival - @from).micros())
-  (@from + wait / 1_000_000 * 1us, u32(wait % 1_000_000))
+  Instant.after(@from, wait)
 }
 
-fn picoseconds(time: Moment, lag: Picoseconds) -> i128 { i128(time.micros()) * 1_000_000 + lag }
+// A point is due the same part of the way to the new arrival as it was to the old one. Both waits
+// are in picoseconds from the start of the stretch, so a negative one is in the past.
+spec fn Stretch.new_wait(self, old_wait: Int) -> Int {
+  if old_wait < 0 { return old_wait }
+  old_wait * (@new_arrival - @from).micros() / (@old_arrival - @from).micros()
+}
 
-// A point is due the same part of the way to the new arrival as it was to the old one. Both times
-// are in picoseconds since 1970.
-spec fn Stretch.due(self, time: Int) -> Int {
-  start = @from.micros() * 1_000_000
-  if time < start { return time }
-  start + (time - start) * (@new_arrival - @from).micros() / (@old_arrival - @from).micros()
+spec fn Stretch.moves(self, time: Instant, to: Instant) -> Bool {
+  to.picoseconds_since(@from) == @new_wait(time.picoseconds_since(@from))
 }
 
 // The second leg is the first, with nothing changed but when it's due.
 spec fn Stretch.turns(self, leg: Leg, into: Leg) -> Bool {
   into.shares_way_with(leg)
     and identical((into.start_progress, into.end_progress), (leg.start_progress, leg.end_progress))
-    and picoseconds(into.start, into.start_lag) == @due(picoseconds(leg.start, leg.start_lag))
-    and picoseconds(into.end, into.end_lag) == @due(picoseconds(leg.end, leg.end_lag))
+    and @moves(leg.start, into.start)
+    and @moves(leg.end, into.end)
 }
 
 // The same progress is the same place and altitude on both legs.
@@ -140,9 +140,7 @@ spec fn Leg.shares_way_with(self, other: Leg) -> Bool {
 
 spec fn Leg.is_cut_into(self, head: Leg, tail: Leg, time: Moment) -> Bool {
   (head.shares_way_with(self) and tail.shares_way_with(self))
-    and (head.start == @start and head.start_lag == @start_lag)
-    and (head.end == time and head.end_lag == 0)
-    and (tail.end == @end and tail.end_lag == @end_lag)
+    and (head.start == @start and head.end == Instant(time) and tail.end == @end)
     and identical((head.start_progress, head.end_progress), (@start_progress, @progress(time)))
     and identical((tail.start_progress, tail.end_progress), (@progress(time), @end_progress))
 }

@@ -54,7 +54,7 @@ spec fn is_up_after(was_up: Bool, events: [SunEvent]) -> Bool {
 spec fn is_seen(event: SunEvent, leg: Leg) -> Bool {
   opaque
 
-  if leg.start < event.time <= leg.end {
+  if leg.start.moment < event.time <= leg.end.moment {
     is_look(leg, event.time)
       and (event.kind == :sunrise) == (clearance_at(leg, event.time) > 0.0)
       and (if leg.up_at(event.time).place() returns place { identical(event.place, place) })
@@ -67,11 +67,11 @@ internal spec fn fit_flight(events: [SunEvent], legs: [Leg]) -> Bool {
   require legs.size > 0
 
   (first_leg, last_leg) = (legs[0], legs[legs.size - 1])
-  departs_in_sun = clearance_at(first_leg, first_leg.start) > 0.0
+  departs_in_sun = clearance_at(first_leg, first_leg.start.moment) > 0.0
   alternates(events)
-    and (every event in events { first_leg.start < event.time <= last_leg.end })
+    and (every event in events { first_leg.start.moment < event.time <= last_leg.end.moment })
     and (if events.first() is some(first) { (first.kind == :sunset) == departs_in_sun })
-    and is_up_after(departs_in_sun, events) == (clearance_at(last_leg, last_leg.end) > 0.0)
+    and is_up_after(departs_in_sun, events) == (clearance_at(last_leg, last_leg.end.moment) > 0.0)
     and (every event in events {
       every leg in legs { is_seen(event, leg) }
     })
@@ -104,24 +104,24 @@ internal fn search(legs: [Leg]) -> List<SunEvent> {
   require legs.size > 0
   proved require are_joined(legs), legs[legs.size - 1].is_seen_to_end()
 
-  spec departs_in_sun = clearance_at(legs[0], legs[0].start) > 0.0
+  spec departs_in_sun = clearance_at(legs[0], legs[0].start.moment) > 0.0
 
   claim terminates
   claim fit_flight(result, legs)
 
   proof legs_are_in_order(legs)
-  var events = List<SunEvent>(), time = legs[0].start
+  var events = List<SunEvent>(), time = legs[0].start.moment
 
   // This carries over from leg to leg, so a sunrise right at a waypoint is reported only once.
   var clearance = clearance_at(legs[0], time)
   for at, leg in legs {
-    invariant time == if at == 0 { legs[0].start } else { legs[at - 1].end }
+    invariant time == if at == 0 { legs[0].start.moment } else { legs[at - 1].end.moment }
     invariant identical(clearance, clearance_seen(legs, max(at - 1, 0), time))
     invariant match_looks_before(events, legs, time)  // No earlier leg has a missed event.
-    invariant every event in events { legs[0].start < event.time <= time }
+    invariant every event in events { legs[0].start.moment < event.time <= time }
     invariant if events.first() is some(first) { (first.kind == :sunset) == departs_in_sun }
 
-    while time < leg.end {
+    while time < leg.end.moment {
       // The search only stops at looks, and has accounted for all the earlier ones.
       invariant is_look(leg, time) and match_looks_before(events, legs, time)
       invariant identical(clearance, clearance_seen(legs, at, time))
@@ -135,7 +135,7 @@ internal fn search(legs: [Leg]) -> List<SunEvent> {
       proof stays_on_track(legs, at, time)
       was_up = clearance > 0.0
       step = if is_look_stale(legs, at, time) { 1s } else { safe_step(leg, time, clearance) }
-      time = min(time + step, leg.end)
+      time = min(time + step, leg.end.moment)
       clearance = clearance_at(leg, time)
       is_up = clearance > 0.0
       if is_up != was_up {
@@ -155,7 +155,7 @@ internal fn search(legs: [Leg]) -> List<SunEvent> {
 fn is_look_stale(legs: [Leg], at: Int, time: Moment) -> Bool {
   require 0 <= at < legs.size
 
-  at > 0 and time == legs[at].start and not legs[at - 1].is_seen_to_end()
+  at > 0 and time == legs[at].start.moment and not legs[at - 1].is_seen_to_end()
 }
 
 // Returns the sunrises and sunsets from the given time on.
@@ -190,9 +190,9 @@ fn horizon_dip(altitude: F64) -> F64 {
 // dip the other half. The dip only changes one way in a leg, so its ends are enough to bound it.
 fn safe_step(leg: Leg, time: Moment, clearance: F64) -> Duration {
   claim result >= 1s
-  claim result % 1s == 0s or time + result >= leg.end
+  claim result % 1s == 0s or time + result >= leg.end.moment
   claim if result > 1s and is_on_track(leg, time, clearance) {
-    is_steady(leg, time, min(time + result, leg.end), clearance > 0.0)
+    is_steady(leg, time, min(time + result, leg.end.moment), clearance > 0.0)
   }
 
   allowance = clearance.abs() / 2.0
@@ -201,7 +201,7 @@ fn safe_step(leg: Leg, time: Moment, clearance: F64) -> Duration {
 
   var seconds = (allowance / speed).to_int() else panic("the clearance is a finite angle")
   while seconds > 1 {
-    later = min(time + seconds * 1s, leg.end)
+    later = min(time + seconds * 1s, leg.end.moment)
     if (horizon_dip(leg.altitude_at(later)) - dip).abs() <= allowance {
       proof if is_on_track(leg, time, clearance) {
         long_step_is_steady(leg, time, clearance, seconds)
@@ -284,7 +284,7 @@ pub proof fn sun_stays_on_the_reported_side(flight: Route, from: Waypoint, to: W
   claim every event in flight.known_events {
     every leg in flight.legs {
       if leg.is_between(from, to)
-          and leg.start < event.time <= leg.end
+          and leg.start.moment < event.time <= leg.end.moment
           and event.window is some(window) {
         is_on_side(window.side, from.up(), to.up(), sun.direction(event.time))
       }
@@ -311,7 +311,7 @@ spec fn is_on_side(side: Side, from: Vector, to: Vector, toward: Vector) -> Bool
 pub proof fn only_a_parked_aircraft_has_no_window(flight: Route, from: Waypoint, to: Waypoint) {
   claim every event in flight.known_events {
     every leg in flight.legs {
-      if leg.is_between(from, to) and leg.start < event.time <= leg.end {
+      if leg.is_between(from, to) and leg.start.moment < event.time <= leg.end.moment {
         (event.window is none) == are_under_100_meters_apart(from.up(), to.up())
       }
     }

@@ -1,6 +1,7 @@
 import random
 import ./globe { Latitude, Vector }
 import ./helpers { any_estimate, utc, waypoint }
+import ./instant { Instant }
 import ./route { Waypoint }
 
 fn kinds(events: [SunEvent]) -> List<SunEventKind> { events.map(event => event.kind) }
@@ -123,8 +124,8 @@ test "a sun that's exactly ahead or behind is on the right, and one just left of
 
   (swing, side) = each((0.0, Side.right), (-1e-12, Side.right), (1e-12, Side.left))
   leg = Leg {
-    start: time,
-    end: time + 1h,
+    start: Instant(time),
+    end: Instant(time + 1h),
     origin: Vector { x: 0.0, y: 0.0, z: 1.0 },
     arc: 0.1,
     left: wing.plus(toward_sun.times(swing)),
@@ -141,11 +142,8 @@ test "a sun that's exactly ahead or behind is on the right, and one just left of
 test "a sunrise is found on time after a leg that takes under a microsecond" {
   dash = Route([waypoint("2027-03-20 06:00", 0.0, -90.0), waypoint("2027-03-20 07:00", 0.0, 0.0)])
   parked = standing(0.0, 0.0, "2027-03-20 06:00", "2027-03-20 12:00")
-  lag = each(u32(0), u32(999_999))
-  legs = [
-    Leg { ..dash.legs[0], end: dash.departure(), end_lag: lag },
-    Leg { ..parked.legs[0], start_lag: lag },
-  ]
+  turn = Instant.after(dash.departure(), each(0, 999_999))
+  legs = [Leg { ..dash.legs[0], end: turn }, Leg { ..parked.legs[0], start: turn }]
 
   expect kinds(search(legs)) == [:sunrise]
   expect search(legs) == sun_events(parked)
@@ -177,15 +175,15 @@ fn expect_to_be_smooth(legs: [Leg], seed: u32) {
   var rng = random.new(seed)
   for at, leg in legs {
     if at > 0 and legs[at - 1].is_seen_to_end() { expect meet_smoothly(legs[at - 1], leg) }
-    if leg.start == leg.end { continue }
+    if leg.start.moment == leg.end.moment { continue }
 
-    length = (leg.end - leg.start).micros()
+    length = (leg.end.moment - leg.start.moment).micros()
     for _ in 0..100 {
       // These range from the whole leg down to nothing.
       gaps = List.filled_by(3, _ => (rng.below(length + 1) >> rng.below(30)) * 1us)
-      first = if rng.below(2) == 0 { leg.start + gaps[0] } else { leg.end - gaps[0] }
-      middle = min(first + gaps[1], leg.end)
-      span = Span { first, middle, last: min(middle + gaps[2], leg.end) }
+      first = if rng.below(2) == 0 { leg.start.moment + gaps[0] } else { leg.end.moment - gaps[0] }
+      middle = min(first + gaps[1], leg.end.moment)
+      span = Span { first, middle, last: min(middle + gaps[2], leg.end.moment) }
       expect span.is_in(leg) and moves_smoothly(leg, span)
     }
   }

@@ -18,14 +18,16 @@ spec fn match_look(events: [SunEvent], legs: [Leg], at: Int, look: Moment) -> Bo
   require 0 <= at < legs.size
 
   leg = legs[at]
-  if leg.start <= look < leg.end and is_look(leg, look) {
-    next = min(look + 1s, leg.end)
+  if leg.start.moment <= look < leg.end.moment and is_look(leg, look) {
+    next = min(look + 1s, leg.end.moment)
     has_changed = (clearance_seen(legs, at, look) > 0.0) != (clearance_at(leg, next) > 0.0)
     has_changed == has_event_at(events, next)
   }
 }
 
-spec fn is_look(leg: Leg, time: Moment) -> Bool { time == leg.end or (time - leg.start) % 1s == 0s }
+spec fn is_look(leg: Leg, time: Moment) -> Bool {
+  time == leg.end.moment or (time - leg.start.moment) % 1s == 0s
+}
 
 spec fn has_event_at(events: [SunEvent], time: Moment) -> Bool {
   any event in events { event.time == time }
@@ -35,7 +37,7 @@ spec fn has_event_at(events: [SunEvent], time: Moment) -> Bool {
 spec fn clearance_seen(legs: [Leg], at: Int, time: Moment) -> F64 {
   require 0 <= at < legs.size
 
-  if at > 0 and time == legs[at].start {
+  if at > 0 and time == legs[at].start.moment {
     clearance_seen(legs, at - 1, time)
   } else {
     clearance_at(legs[at], time)
@@ -48,7 +50,7 @@ spec fn is_smooth(legs: [Leg]) -> Bool {
   opaque
 
   (every leg in legs {
-    if leg.start < leg.end { is_smooth_leg(leg) }
+    if leg.start.moment < leg.end.moment { is_smooth_leg(leg) }
   })
     and (every at in 1..legs.size {
       if legs[at - 1].is_seen_to_end() { meet_smoothly(legs[at - 1], legs[at]) }
@@ -65,7 +67,9 @@ spec fn is_smooth_leg(leg: Leg) -> Bool {
 
 data Span { first: Moment, middle: Moment, last: Moment }
 
-fn Span.is_in(self, leg: Leg) -> Bool { leg.start <= @first <= @middle <= @last <= leg.end }
+fn Span.is_in(self, leg: Leg) -> Bool {
+  leg.start.moment <= @first <= @middle <= @last <= leg.end.moment
+}
 
 const rounding = 1e-5                   // In degrees.
 const turning_speed = 360.5 / 86_400.0  // At most, in degrees a second.
@@ -83,14 +87,14 @@ fn moves_smoothly(leg: Leg, span: Span) -> Bool {
 
 // The sun doesn't jump at a waypoint.
 fn meet_smoothly(leg: Leg, next: Leg) -> Bool {
-  (clearance_at(leg, next.start) - clearance_at(next, next.start)).abs() <= rounding
+  (clearance_at(leg, next.start.moment) - clearance_at(next, next.start.moment)).abs() <= rounding
 }
 
 // In degrees a second. It's kept apart from the code's, so that one slip can't change both.
 fn ground_speed(leg: Leg) -> F64 {
-  lag = F64(Int(leg.end_lag) - Int(leg.start_lag)) * 1e-12
+  lag = F64(Int(leg.end.lag) - Int(leg.start.lag)) * 1e-12
   degrees = (leg.arc * (leg.end_progress - leg.start_progress).abs()).to_degrees()
-  degrees / ((leg.end - leg.start).float_seconds() + lag)
+  degrees / ((leg.end.moment - leg.start.moment).float_seconds() + lag)
 }
 
 data Sky { height: F64, dip: F64 }

@@ -5,6 +5,7 @@ part arrivals, proofs/skipping, proofs/stretching
 
 import ./events { SunEvent }
 import ./globe { Latitude, Place, Vector }
+import ./instant { Instant }
 
 pub data Waypoint {
   time: Moment,
@@ -46,15 +47,12 @@ const same_place = 1e-9
 // How far the aircraft is along the way from one waypoint to the next.
 type Progress = F64 where 0.0 <= it <= 1.0
 
-// The part of a time that's too fine for a Moment, which counts microseconds.
-type Picoseconds = u32 where it < 1_000_000
-
 // The flight from one waypoint to the next, or a piece of it that has a speed of its own. The
 // origin, the arc and the altitudes are always those of the whole way, so cutting a leg can't move
 // the path.
 internal data Leg {
-  start: Moment,
-  end: Moment,
+  start: Instant,
+  end: Instant,
   origin: Vector,
   arc: F64,  // The distance, in radians.
   // The unit vector along the left wing, which is the same all along a great circle. It's none if
@@ -64,18 +62,14 @@ internal data Leg {
   end_altitude: F64,
   start_progress: Progress = 0.0,
   end_progress: Progress = 1.0,
-  // How long after `start` and `end` the leg really starts and ends. So one that's squeezed into
-  // less than a microsecond keeps its share of the time, and can be stretched again.
-  start_lag: Picoseconds = 0,
-  end_lag: Picoseconds = 0,
-} where start < end or (start == end and start_lag <= end_lag)
+} where start <= end
 
 // A map asks for the same sunrises and sunsets in every frame, so a route finds them when it's
 // made.
 pub type Route { internal readonly legs: List<Leg>, internal readonly known_events: List<SunEvent> }
   where legs.size > 0
   claim is_flight(@legs)
-  claim @legs[@legs.size - 1].end - @legs[0].start <= 48h
+  claim @legs[@legs.size - 1].end.moment - @legs[0].start.moment <= 48h
   claim identical(@known_events, events.search(@legs))
   claim events.fit_flight(@known_events, @legs)
 
@@ -83,20 +77,18 @@ pub type Route { internal readonly legs: List<Leg>, internal readonly known_even
 spec fn is_flight(legs: [Leg]) -> Bool {
   legs.size > 0
     and are_joined(legs)
-    and legs[0].start_lag == 0
+    and legs[0].start.is_whole()
     and legs[legs.size - 1].is_seen_to_end()
 }
 
 // Each leg starts when the one before it ends.
 internal spec fn are_joined(legs: [Leg]) -> Bool {
-  every i in 1..legs.size {
-    legs[i].start == legs[i - 1].end and legs[i].start_lag == legs[i - 1].end_lag
-  }
+  every i in 1..legs.size { legs[i].start == legs[i - 1].end }
 }
 
 // The leg is the flight from one waypoint to the other.
 internal spec fn Leg.joins(self, from: Waypoint, to: Waypoint) -> Bool {
-  (@start == from.time and @end == to.time and @start_lag == 0 and @end_lag == 0)
+  (@start == Instant(from.time) and @end == Instant(to.time))
     and identical((@start_progress, @end_progress), (0.0, 1.0))
     and @is_between(from, to)
 }
@@ -243,9 +235,9 @@ pub proof fn skipping_is_leaving_out(plan: [Waypoint], shorter: [Waypoint]) {
   }
 }
 
-pub fn Route.departure(self) -> Moment { @legs[0].start }
+pub fn Route.departure(self) -> Moment { @legs[0].start.moment }
 
-pub fn Route.arrival(self) -> Moment { @legs[@legs.size - 1].end }
+pub fn Route.arrival(self) -> Moment { @legs[@legs.size - 1].end.moment }
 
 // Returns where the aircraft should be, or none before its departure or after its arrival.
 pub fn Route.place_at(self, time: Moment) -> Place? {
@@ -259,7 +251,7 @@ pub fn Route.place_at(self, time: Moment) -> Place? {
 
   proof events.legs_are_in_order(@legs)
   if time < @departure() { return none }
-  leg = try @legs.get(@legs.partition_point(each_leg => each_leg.end < time))
+  leg = try @legs.get(@legs.partition_point(each_leg => each_leg.end.moment < time))
   leg.up_at(time).place()
 }
 
@@ -267,7 +259,7 @@ pub fn Route.place_at(self, time: Moment) -> Place? {
 spec fn is_flown(legs: [Leg], at: Int, time: Moment) -> Bool {
   require 0 <= at < legs.size
 
-  legs[at].start < time <= legs[at].end or (at == 0 and time == legs[at].start)
+  legs[at].start.moment < time <= legs[at].end.moment or (at == 0 and time == legs[at].start.moment)
 }
 
 // Returns the indexes of the waypoints that are flown. Of those that share a time, that's the
@@ -313,8 +305,8 @@ fn leg_between(from: Waypoint, to: Waypoint, to_index: Int) -> Leg fails RouteEr
   if not has_heading and origin.dot(destination) < 0.0 { fail :opposite_side_of_earth(to_index) }
 
   Leg {
-    start: from.time,
-    end: to.time,
+    start: Instant(from.time),
+    end: Instant(to.time),
     origin,
     arc: origin.angle_to(destination),
     left: if has_heading { axis.times(1.0 / axis.length()) } else { none },
@@ -324,18 +316,14 @@ fn leg_between(from: Waypoint, to: Waypoint, to_index: Int) -> Leg fails RouteEr
 }
 
 // Whether there's a Moment at which this leg is being flown, and is right at its end.
-internal fn Leg.is_seen_to_end(self) -> Bool { @start < @end and @end_lag == 0 }
+internal fn Leg.is_seen_to_end(self) -> Bool { @start.moment < @end.moment and @end.is_whole() }
 
-internal fn Leg.seconds(self) -> F64 { @seconds_until(@end, @end_lag) }
-
-fn Leg.seconds_until(self, time: Moment, lag: Picoseconds) -> F64 {
-  (time - @start).float_seconds() + F64(Int(lag) - Int(@start_lag)) * 1e-12
-}
+internal fn Leg.seconds(self) -> F64 { @end.seconds_since(@start) }
 
 // Returns the part of the way between the waypoints that has been flown, from 0 to 1.
 internal fn Leg.progress(self, time: Moment) -> F64 {
-  if time == @start { return @start_progress }
-  part_way(@start_progress, @end_progress, @seconds_until(time, 0) / @seconds())
+  if time == @start.moment { return @start_progress }
+  part_way(@start_progress, @end_progress, Instant(time).seconds_since(@start) / @seconds())
 }
 
 fn part_way(from: F64, to: F64, share: F64) -> F64 {

@@ -60,17 +60,18 @@ test "a piece of a leg flies just its own part of the way" {
   piece = Leg { ..route.legs[0], start_progress: 0.5, end_progress: 0.75 }
   (elapsed, longitude, altitude) =
     each((0m, 12.0, 4000.0), (10m, 15.0, 5000.0), (20m, 18.0, 6000.0))
-  expect piece.up_at(piece.start + elapsed).place().longitude.is_near(longitude, 1e-9)
-  expect piece.altitude_at(piece.start + elapsed) == altitude
+  expect piece.up_at(piece.start.moment + elapsed).place().longitude.is_near(longitude, 1e-9)
+  expect piece.altitude_at(piece.start.moment + elapsed) == altitude
   expect piece.ground_speed().is_near(6.0 / 1200.0, 1e-12)
 }
 
 test "a leg may start and end between two microseconds" {
   route = Route([waypoint("2027-01-07 10:00", 0.0, 0.0), waypoint("2027-01-07 11:00", 0.0, 9.0)])
-  start = route.departure()
-  leg = Leg { ..route.legs[0], start_lag: 750_000, end: start + 3us, end_lag: 250_000 }
+  time = route.departure()
+  (start, end) = (Instant.after(time, 750_000), Instant.after(time, 3_250_000))
+  leg = Leg { ..route.legs[0], start, end }
   (elapsed, progress) = each((0us, 0.0), (1us, 0.1), (2us, 0.5), (3us, 0.9))
-  expect leg.progress(start + elapsed).is_near(progress, 1e-12)
+  expect leg.progress(time + elapsed).is_near(progress, 1e-12)
 }
 
 test "a route that can't be flown is refused" {

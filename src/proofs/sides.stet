@@ -6,14 +6,16 @@ internal proof fn legs_are_in_order(legs: [Leg]) {
   require are_joined(legs)
 
   claim every later in 0..legs.size {
-    every at in 0..later { legs[at].end <= legs[later].start }
+    every at in 0..later { legs[at].end.moment <= legs[later].start.moment }
   }
 
   if legs.size > 0 { legs_are_in_order(legs[..legs.size - 1]) }
 }
 
 proof fn seen_on_its_side(event: SunEvent, leg: Leg, from: Waypoint, to: Waypoint) {
-  require leg.is_between(from, to), is_seen(event, leg), leg.start < event.time <= leg.end
+  require leg.is_between(from, to),
+    is_seen(event, leg),
+    leg.start.moment < event.time <= leg.end.moment
 
   claim if event.window is some(window) {
     is_on_side(window.side, from.up(), to.up(), sun.direction(event.time))
@@ -25,7 +27,9 @@ proof fn seen_on_its_side(event: SunEvent, leg: Leg, from: Waypoint, to: Waypoin
 }
 
 proof fn seen_with_its_window(event: SunEvent, leg: Leg, from: Waypoint, to: Waypoint) {
-  require leg.is_between(from, to), is_seen(event, leg), leg.start < event.time <= leg.end
+  require leg.is_between(from, to),
+    is_seen(event, leg),
+    leg.start.moment < event.time <= leg.end.moment
 
   claim (event.window is none) == are_under_100_meters_apart(from.up(), to.up())
 }

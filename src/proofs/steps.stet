@@ -24,18 +24,20 @@ spec fn is_steady(leg: Leg, from: Moment, to: Moment, is_up: Bool) -> Bool {
 // The search is at a time in a smooth leg, and knows the clearance there.
 spec fn is_on_track(leg: Leg, time: Moment, clearance: F64) -> Bool {
   is_smooth_leg(leg)
-    and leg.start <= time < leg.end
+    and leg.start.moment <= time < leg.end.moment
     and (clearance - clearance_at(leg, time)).abs() <= rounding
 }
 
 proof fn no_looks_left(events: [SunEvent], legs: [Leg]) {
-  require legs.size > 0, are_joined(legs), match_looks_before(events, legs, legs[legs.size - 1].end)
+  require legs.size > 0,
+    are_joined(legs),
+    match_looks_before(events, legs, legs[legs.size - 1].end.moment)
 
   claim if is_smooth(legs) { match_every_look(events, legs) }
 }
 
 proof fn stays_on_track(legs: [Leg], at: Int, time: Moment) {
-  require 0 <= at < legs.size, are_joined(legs), legs[at].start <= time < legs[at].end
+  require 0 <= at < legs.size, are_joined(legs), legs[at].start.moment <= time < legs[at].end.moment
 
   // `is_look_stale` is ordinary code, so its list can't be as long as a proof's can.
   require legs.size <= Size.max_items()
@@ -46,7 +48,7 @@ proof fn stays_on_track(legs: [Leg], at: Int, time: Moment) {
 
   if not is_smooth(legs) or is_look_stale(legs, at, time) { return }
   prove is_smooth_leg(legs[at])
-  if at > 0 and time == legs[at].start {
+  if at > 0 and time == legs[at].start.moment {
     prove meet_smoothly(legs[at - 1], legs[at])
     prove identical(clearance_seen(legs, at - 1, time), clearance_at(legs[at - 1], time))
   } else {
@@ -64,7 +66,9 @@ proof fn step_matches_looks(
   from: Moment,
   to: Moment,
 ) {
-  require 0 <= at < legs.size, are_joined(legs), legs[at].start <= from < to <= legs[at].end
+  require 0 <= at < legs.size,
+    are_joined(legs),
+    legs[at].start.moment <= from < to <= legs[at].end.moment
 
   spec leg = legs[at]
   spec was_up = clearance_seen(legs, at, from) > 0.0
@@ -74,7 +78,7 @@ proof fn step_matches_looks(
   require every event in before { event.time <= from }
   require if has_changed { adds_one_at(before, after, to) } else { identical(after, before) }
   require if is_smooth(legs) {
-    to == min(from + 1s, leg.end) or is_steady(leg, from, to, was_up)
+    to == min(from + 1s, leg.end.moment) or is_steady(leg, from, to, was_up)
   }
 
   claim match_looks_before(after, legs, to)
@@ -85,7 +89,7 @@ proof fn step_matches_looks(
   prove every i in 0..legs.size {
     every look: Moment { look >= to or match_look(after, legs, i, look) }
   } by {
-    if look < to and legs[i].start <= look < legs[i].end and is_look(legs[i], look) {
+    if look < to and legs[i].start.moment <= look < legs[i].end.moment and is_look(legs[i], look) {
       if look < from {
         // A new event is too late to matter to an earlier look.
         prove match_look(before, legs, i, look)
@@ -103,7 +107,7 @@ spec fn adds_one_at(before: [SunEvent], after: [SunEvent], time: Moment) -> Bool
 
 proof fn long_step_is_steady(leg: Leg, from: Moment, clearance: F64, seconds: Int) {
   spec allowance = clearance.abs() / 2.0
-  spec to = min(from + seconds * 1s, leg.end)
+  spec to = min(from + seconds * 1s, leg.end.moment)
 
   require is_on_track(leg, from, clearance)
   require (allowance / (sun_speed + ground_speed(leg))).to_int() is some(most)
@@ -145,7 +149,7 @@ proof fn clearance_is_in_range(sky: Sky, clearance: F64) {
 }
 
 proof fn speed_is_in_range(leg: Leg) {
-  require 0.0 <= leg.arc <= 4.0, leg.start < leg.end
+  require 0.0 <= leg.arc <= 4.0, leg.start.moment < leg.end.moment
 
   claim 0.0 <= ground_speed(leg) <= 1e15
 

@@ -4,25 +4,26 @@ part of route
 
 proof fn stretched_legs_are_a_flight(legs: [Leg], stretched: [Leg], stretch: Stretch) {
   require is_flight(legs),
-    legs[0].start <= stretch.from,
-    legs[legs.size - 1].end == stretch.old_arrival
+    legs[0].start.moment <= stretch.from,
+    legs[legs.size - 1].end.moment == stretch.old_arrival
   require stretched.size == legs.size
   require every i, leg in legs { stretch.turns(leg, stretched[i]) }
 
   claim is_flight(stretched)
-  claim stretched[0].start == legs[0].start and stretched[legs.size - 1].end == stretch.new_arrival
+  claim stretched[0].start.moment == legs[0].start.moment
+    and stretched[legs.size - 1].end.moment == stretch.new_arrival
 
   last = legs[legs.size - 1]
-  only_the_arrival_is_due_last(stretch, picoseconds(last.start, last.start_lag))
-  only_the_arrival_is_due_last(stretch, picoseconds(last.end, last.end_lag))
+  only_the_arrival_is_due_last(stretch, last.start.picoseconds_since(stretch.from))
+  only_the_arrival_is_due_last(stretch, last.end.picoseconds_since(stretch.from))
 }
 
-proof fn only_the_arrival_is_due_last(stretch: Stretch, time: Int) {
-  spec old_arrival = picoseconds(stretch.old_arrival, 0)
-  spec new_arrival = picoseconds(stretch.new_arrival, 0)
+proof fn only_the_arrival_is_due_last(stretch: Stretch, wait: Int) {
+  spec old_longest = Instant(stretch.old_arrival).picoseconds_since(stretch.from)
+  spec new_longest = Instant(stretch.new_arrival).picoseconds_since(stretch.from)
 
-  claim if time < old_arrival { stretch.due(time) < new_arrival }
-  claim if time == old_arrival { stretch.due(time) == new_arrival }
+  claim if wait < old_longest { stretch.new_wait(wait) < new_longest }
+  claim if wait == old_longest { stretch.new_wait(wait) == new_longest }
 }
 
 proof fn lands_where_its_legs_end(route: Route) {
@@ -40,25 +41,27 @@ proof fn lands_where_its_legs_end(route: Route) {
 proof fn end_is_reached(leg: Leg) {
   require leg.is_seen_to_end()
 
-  claim identical(leg.progress(leg.end), leg.end_progress)
+  claim identical(leg.progress(leg.end.moment), leg.end_progress)
 
   prove 9e-13 <= leg.seconds() <= 1e13
 }
 
 // `piece` is what the cut leaves in the leg's place, and `moved` is that piece once it's stretched.
 proof fn past_is_kept(leg: Leg, piece: Leg, moved: Leg, stretch: Stretch, time: Moment) {
-  require leg.start <= time <= min(leg.end, stretch.from), stretch.turns(piece, moved)
-  require leg.start < time or leg.start_lag == 0
+  require leg.start.moment <= time <= min(leg.end.moment, stretch.from), stretch.turns(piece, moved)
+  require leg.start.moment < time or leg.start.is_whole()
   require if leg.is_under_way(stretch.from) {
     any rest: Leg { leg.is_cut_into(piece, rest, stretch.from) }
   } else {
     identical(leg, piece)
   }
 
-  claim moved.start == leg.start and time <= moved.end and moved.shares_way_with(leg)
+  claim moved.start.moment == leg.start.moment
+    and time <= moved.end.moment
+    and moved.shares_way_with(leg)
   claim (moved.progress(time) - leg.progress(time)).abs() <= 1e-12
 
-  if time == leg.start { return }
+  if time == leg.start.moment { return }
   prove identical(moved, piece)
   seconds_are_in_range(leg, time)
   if leg.is_under_way(stretch.from) {
@@ -67,7 +70,7 @@ proof fn past_is_kept(leg: Leg, piece: Leg, moved: Leg, stretch: Stretch, time: 
     part_of_a_part(
       leg.start_progress,
       leg.end_progress,
-      leg.seconds_until(time, 0),
+      Instant(time).seconds_since(leg.start),
       piece.seconds(),
       leg.seconds(),
     )
@@ -77,17 +80,17 @@ proof fn past_is_kept(leg: Leg, piece: Leg, moved: Leg, stretch: Stretch, time: 
 }
 
 proof fn progress_is_finite(leg: Leg, time: Moment) {
-  require leg.start <= time <= leg.end
+  require leg.start.moment <= time <= leg.end.moment
 
   claim leg.progress(time).abs() <= 3.0
 
-  if leg.start < time { seconds_are_in_range(leg, time) }
+  if leg.start.moment < time { seconds_are_in_range(leg, time) }
 }
 
 proof fn seconds_are_in_range(leg: Leg, time: Moment) {
-  require leg.start < time <= leg.end
+  require leg.start.moment < time <= leg.end.moment
 
-  claim 9e-13 <= leg.seconds_until(time, 0) <= leg.seconds() <= 1e13
+  claim 9e-13 <= Instant(time).seconds_since(leg.start) <= leg.seconds() <= 1e13
 }
 
 proof fn part_of_a_part(from: Progress, to: Progress, elapsed: F64, cut: F64, whole: F64) {
