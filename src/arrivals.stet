@@ -36,11 +36,13 @@ pub fn Route.with_arrival(self, now: Moment, arrival: Moment) -> Route fails Arr
   // An arrival that the route already has leaves no trace, so it can't affect any later call.
   claim if succeeds and arrival == @arrival() { identical(result, self) }
 
-  // For any other, once the leg that's under way is cut, nothing changes but when each leg is due.
+  // For any other, once the piece that's under way is cut, nothing changes but when each piece is
+  // due.
   claim if succeeds and arrival != @arrival() {
     change = Stretch { from: max(now, @departure()), old_arrival: @arrival(), new_arrival: arrival }
-    cut = cut_at(@legs, change.from)
-    result.legs.size == cut.size and every i, leg in cut { change.turns(leg, result.legs[i]) }
+    unmoved = cut_at(@pieces, change.from)
+    result.pieces.size == unmoved.size
+      and every i, piece in unmoved { change.turns(piece, result.pieces[i]) }
   }
 
   from = max(now, @departure())
@@ -50,55 +52,59 @@ pub fn Route.with_arrival(self, now: Moment, arrival: Moment) -> Route fails Arr
   if arrival == @arrival() { return self }
 
   stretch = Stretch { from, old_arrival: @arrival(), new_arrival: arrival }
-  pieces = cut_at(@legs, from)
-  legs = pieces.map(leg => leg.stretched(stretch))
-  proof events.legs_are_in_order(pieces)
-  proof stretched_legs_are_a_flight(pieces, legs, stretch)
-  Route { legs, known_events: events.search(legs) }
+  cut = cut_at(@pieces, from)
+  pieces = cut.map(piece => piece.stretched(stretch))
+  proof events.pieces_are_in_order(cut)
+  proof stretched_pieces_are_a_flight(cut, pieces, stretch)
+  Route { pieces, known_events: events.search(pieces) }
 }
 
-// Returns the same flight, with any leg that's under way at the given time cut in two there.
-fn cut_at(legs: [Leg], time: Moment) -> List<Leg> {
-  proved require is_flight(legs)
+// Returns the same flight, with any piece that's under way at the given time cut in two there.
+fn cut_at(pieces: [Piece], time: Moment) -> List<Piece> {
+  proved require is_flight(pieces)
 
   claim is_flight(result)
-  claim result[0].start.moment == legs[0].start.moment
-    and result[result.size - 1].end.moment == legs[legs.size - 1].end.moment
-  claim result.size == legs.size + if legs.any(leg => leg.is_under_way(time)) { 1 } else { 0 }
-  claim every i, leg in legs {
-    if leg.is_under_way(time) {
-      leg.is_cut_into(result[i], result[i + 1], time)
+  claim result[0].start.moment == pieces[0].start.moment
+    and result[result.size - 1].end.moment == pieces[pieces.size - 1].end.moment
+  claim result.size
+    == pieces.size + if pieces.any(piece => piece.is_under_way(time)) { 1 } else { 0 }
+  claim every i, piece in pieces {
+    if piece.is_under_way(time) {
+      piece.is_cut_into(result[i], result[i + 1], time)
     } else {
-      identical(leg, result[if leg.start.moment < time { i } else { i + result.size - legs.size }])
+      identical(
+        piece,
+        result[if piece.start.moment < time { i } else { i + result.size - pieces.size }],
+      )
     }
   }
 
-  proof events.legs_are_in_order(legs)
-  at = legs.find_where(leg => leg.is_under_way(time)) else return legs
-  legs[..at] + [legs[at].before(time), legs[at].after(time)] + legs[at + 1..]
+  proof events.pieces_are_in_order(pieces)
+  at = pieces.find_where(piece => piece.is_under_way(time)) else return pieces
+  pieces[..at] + [pieces[at].before(time), pieces[at].after(time)] + pieces[at + 1..]
 }
 
-fn Leg.is_under_way(self, time: Moment) -> Bool { @start < Instant(time) < @end }
+fn Piece.is_under_way(self, time: Moment) -> Bool { @start < Instant(time) < @end }
 
-fn Leg.before(self, time: Moment) -> Leg {
-  Leg { ..self, end: Instant(time), end_progress: @progress(time) }
+fn Piece.before(self, time: Moment) -> Piece {
+  Piece { ..self, end: Instant(time), end_progress: @progress(time) }
 }
 
-fn Leg.after(self, time: Moment) -> Leg {
-  Leg { ..self, start: Instant(time), start_progress: @progress(time) }
+fn Piece.after(self, time: Moment) -> Piece {
+  Piece { ..self, start: Instant(time), start_progress: @progress(time) }
 }
 
-fn Leg.stretched(self, stretch: Stretch) -> Leg {
+fn Piece.stretched(self, stretch: Stretch) -> Piece {
   claim if @end <= Instant(stretch.old_arrival) { stretch.turns(self, result) }
 
-  Leg { ..self, start: stretch.move(@start), end: stretch.move(@end) }
+  Piece { ..self, start: stretch.move(@start), end: stretch.move(@end) }
 }
 
 data Stretch { from: Moment, old_arrival: Moment, new_arrival: Moment }
   where from < old_arrival and from < new_arrival
 
 // Returns when a point of the flight is now due, given when it was. It's rounded down to a
-// picosecond, so nothing but the end of the last leg is ever moved to the arrival.
+// picosecond, so nothing but the end of the last piece is ever moved to the arrival.
 fn Stretch.move(self, time: Instant) -> Instant {
   claim if time <= Instant(@old_arrival) { @moves(time, result) }
 
@@ -124,22 +130,19 @@ spec fn Stretch.moves(self, time: Instant, to: Instant) -> Bool {
   to.picoseconds_since(@from) == @new_wait(time.picoseconds_since(@from))
 }
 
-// The second leg is the first, with nothing changed but when it's due.
-spec fn Stretch.turns(self, leg: Leg, into: Leg) -> Bool {
-  into.shares_way_with(leg)
-    and identical((into.start_progress, into.end_progress), (leg.start_progress, leg.end_progress))
-    and @moves(leg.start, into.start)
-    and @moves(leg.end, into.end)
+// The second piece is the first, with nothing changed but when it's due.
+spec fn Stretch.turns(self, piece: Piece, into: Piece) -> Bool {
+  identical(into.leg, piece.leg)
+    and identical(
+      (into.start_progress, into.end_progress),
+      (piece.start_progress, piece.end_progress),
+    )
+    and @moves(piece.start, into.start)
+    and @moves(piece.end, into.end)
 }
 
-// The same progress is the same place and altitude on both legs.
-spec fn Leg.shares_way_with(self, other: Leg) -> Bool {
-  identical((@origin, @arc, @left), (other.origin, other.arc, other.left))
-    and identical((@start_altitude, @end_altitude), (other.start_altitude, other.end_altitude))
-}
-
-spec fn Leg.is_cut_into(self, head: Leg, tail: Leg, time: Moment) -> Bool {
-  (head.shares_way_with(self) and tail.shares_way_with(self))
+spec fn Piece.is_cut_into(self, head: Piece, tail: Piece, time: Moment) -> Bool {
+  (identical(head.leg, @leg) and identical(tail.leg, @leg))
     and (head.start == @start and head.end == Instant(time) and tail.end == @end)
     and identical((head.start_progress, head.end_progress), (@start_progress, @progress(time)))
     and identical((tail.start_progress, tail.end_progress), (@progress(time), @end_progress))
@@ -154,16 +157,20 @@ pub proof fn new_arrival_keeps_the_airport(route: Route, now: Moment, arrival: M
   }
 
   if route.with_arrival(now, arrival) returns next {
-    (last, next_last) = (route.legs[route.legs.size - 1], next.legs[next.legs.size - 1])
-    prove next_last.shares_way_with(last) and identical(next_last.end_progress, last.end_progress)
-    prove identical(next_last.up_after(next_last.end_progress), last.up_after(last.end_progress))
-    lands_where_its_legs_end(route)
-    lands_where_its_legs_end(next)
+    (last, next_last) = (route.pieces[route.pieces.size - 1], next.pieces[next.pieces.size - 1])
+    prove identical(next_last.leg, last.leg)
+      and identical(next_last.end_progress, last.end_progress)
+    prove identical(
+      next_last.leg.up_after(next_last.end_progress),
+      last.leg.up_after(last.end_progress),
+    )
+    lands_where_its_pieces_end(route)
+    lands_where_its_pieces_end(next)
   }
 }
 
-// At every time up to now, the aircraft is between the same two waypoints as it was, and within a
-// trillionth of the way. Even on a leg of half the world, that's 0.02 mm.
+// At every time up to now, the aircraft is on the same leg as it was, and within a trillionth of
+// the way. Even on a leg of half the world, that's 0.02 mm.
 pub proof fn new_arrival_makes_no_jump(
   route: Route,
   now: Moment,
@@ -171,20 +178,22 @@ pub proof fn new_arrival_makes_no_jump(
   time: Moment,
   at: Size,
 ) {
-  require at < route.legs.size, is_flown(route.legs, at, time), time <= max(now, route.departure())
+  require at < route.pieces.size,
+    is_flown(route.pieces, at, time),
+    time <= max(now, route.departure())
 
   claim if route.with_arrival(now, arrival) returns next {
-    at < next.legs.size
-      and is_flown(next.legs, at, time)
-      and next.legs[at].shares_way_with(route.legs[at])
-      and (next.legs[at].progress(time) - route.legs[at].progress(time)).abs() <= 1e-12
+    at < next.pieces.size
+      and is_flown(next.pieces, at, time)
+      and identical(next.pieces[at].leg, route.pieces[at].leg)
+      and (next.pieces[at].progress(time) - route.pieces[at].progress(time)).abs() <= 1e-12
   }
 
   if arrival == route.arrival() {
-    progress_is_finite(route.legs[at], time)
+    progress_is_finite(route.pieces[at], time)
   } else if route.with_arrival(now, arrival) returns next {
-    (leg, from) = (route.legs[at], max(now, route.departure()))
+    (piece, from) = (route.pieces[at], max(now, route.departure()))
     stretch = Stretch { from, old_arrival: route.arrival(), new_arrival: arrival }
-    past_is_kept(leg, cut_at(route.legs, from)[at], next.legs[at], stretch, time)
+    past_is_kept(piece, cut_at(route.pieces, from)[at], next.pieces[at], stretch, time)
   }
 }

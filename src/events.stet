@@ -6,7 +6,7 @@
 part looks, proofs/sides, proofs/steps
 
 import ./globe { Place, Vector }
-import ./route { Leg, Route, Waypoint, are_joined, unskipped }
+import ./route { Piece, Route, Waypoint, are_joined, unskipped }
 import ./sun
 
 pub type SunEventKind = sunrise | sunset
@@ -49,44 +49,47 @@ spec fn is_up_after(was_up: Bool, events: [SunEvent]) -> Bool {
   if events.last() is some(event) { event.kind == :sunrise } else { was_up }
 }
 
-// The event has the kind, the place and the window of its own time, on the leg that's being flown.
-// At a waypoint, that's the leg that ends there.
-spec fn is_seen(event: SunEvent, leg: Leg) -> Bool {
+// The event has the kind, the place and the window of its own time, on the piece that's being
+// flown. At a waypoint, that's the piece that ends there.
+spec fn is_seen(event: SunEvent, piece: Piece) -> Bool {
   opaque
 
-  if leg.start.moment < event.time <= leg.end.moment {
-    is_look(leg, event.time)
-      and (event.kind == :sunrise) == (clearance_at(leg, event.time) > 0.0)
-      and (if leg.up_at(event.time).place() returns place { identical(event.place, place) })
-      and identical(event.window, window_at(leg, event.time))
+  if piece.start.moment < event.time <= piece.end.moment {
+    is_look(piece, event.time)
+      and (event.kind == :sunrise) == (clearance_at(piece, event.time) > 0.0)
+      and (if piece.up_at(event.time).place() returns place { identical(event.place, place) })
+      and identical(event.window, window_at(piece, event.time))
   }
 }
 
 // All that the search claims, in a form that a route can claim of the events that it keeps.
-internal spec fn fit_flight(events: [SunEvent], legs: [Leg]) -> Bool {
-  require legs.size > 0
+internal spec fn fit_flight(events: [SunEvent], pieces: [Piece]) -> Bool {
+  require pieces.size > 0
 
-  (first_leg, last_leg) = (legs[0], legs[legs.size - 1])
-  departs_in_sun = clearance_at(first_leg, first_leg.start.moment) > 0.0
+  (first_piece, last_piece) = (pieces[0], pieces[pieces.size - 1])
+  departs_in_sun = clearance_at(first_piece, first_piece.start.moment) > 0.0
   alternates(events)
-    and (every event in events { first_leg.start.moment < event.time <= last_leg.end.moment })
-    and (if events.first() is some(first) { (first.kind == :sunset) == departs_in_sun })
-    and is_up_after(departs_in_sun, events) == (clearance_at(last_leg, last_leg.end.moment) > 0.0)
     and (every event in events {
-      every leg in legs { is_seen(event, leg) }
+      first_piece.start.moment < event.time <= last_piece.end.moment
     })
-    and (if is_smooth(legs) { match_every_look(events, legs) })
+    and (if events.first() is some(first) { (first.kind == :sunset) == departs_in_sun })
+    and is_up_after(departs_in_sun, events)
+      == (clearance_at(last_piece, last_piece.end.moment) > 0.0)
+    and (every event in events {
+      every piece in pieces { is_seen(event, piece) }
+    })
+    and (if is_smooth(pieces) { match_every_look(events, pieces) })
 }
 
 // They're what a new search would find, and all that it claims is true of them.
 pub spec fn are_events_of(events: [SunEvent], route: Route) -> Bool {
-  identical(events, search(route.legs)[..]) and fit_flight(events, route.legs)
+  identical(events, search(route.pieces)[..]) and fit_flight(events, route.pieces)
 }
 
 // Returns the whole flight's sunrises and sunsets, each within a second after it happens.
 pub fn sun_events(route: Route) -> List<SunEvent> {
-  spec departs_in_sun = clearance_at(route.legs[0], route.departure()) > 0.0
-  spec arrives_in_sun = clearance_at(route.legs[route.legs.size - 1], route.arrival()) > 0.0
+  spec departs_in_sun = clearance_at(route.pieces[0], route.departure()) > 0.0
+  spec arrives_in_sun = clearance_at(route.pieces[route.pieces.size - 1], route.arrival()) > 0.0
 
   claim are_events_of(result, route)
   claim alternates(result)
@@ -100,62 +103,62 @@ pub fn sun_events(route: Route) -> List<SunEvent> {
 }
 
 // Follows the flight from its departure to its arrival.
-internal fn search(legs: [Leg]) -> List<SunEvent> {
-  require legs.size > 0
-  proved require are_joined(legs), legs[legs.size - 1].is_seen_to_end()
+internal fn search(pieces: [Piece]) -> List<SunEvent> {
+  require pieces.size > 0
+  proved require are_joined(pieces), pieces[pieces.size - 1].is_seen_to_end()
 
-  spec departs_in_sun = clearance_at(legs[0], legs[0].start.moment) > 0.0
+  spec departs_in_sun = clearance_at(pieces[0], pieces[0].start.moment) > 0.0
 
   claim terminates
-  claim fit_flight(result, legs)
+  claim fit_flight(result, pieces)
 
-  proof legs_are_in_order(legs)
-  var events = List<SunEvent>(), time = legs[0].start.moment
+  proof pieces_are_in_order(pieces)
+  var events = List<SunEvent>(), time = pieces[0].start.moment
 
-  // This carries over from leg to leg, so a sunrise right at a waypoint is reported only once.
-  var clearance = clearance_at(legs[0], time)
-  for at, leg in legs {
-    invariant time == if at == 0 { legs[0].start.moment } else { legs[at - 1].end.moment }
-    invariant identical(clearance, clearance_seen(legs, max(at - 1, 0), time))
-    invariant match_looks_before(events, legs, time)  // No earlier leg has a missed event.
-    invariant every event in events { legs[0].start.moment < event.time <= time }
+  // This carries over from piece to piece, so a sunrise right at a waypoint is reported only once.
+  var clearance = clearance_at(pieces[0], time)
+  for at, piece in pieces {
+    invariant time == if at == 0 { pieces[0].start.moment } else { pieces[at - 1].end.moment }
+    invariant identical(clearance, clearance_seen(pieces, max(at - 1, 0), time))
+    invariant match_looks_before(events, pieces, time)  // No earlier piece has a missed event.
+    invariant every event in events { pieces[0].start.moment < event.time <= time }
     invariant if events.first() is some(first) { (first.kind == :sunset) == departs_in_sun }
 
-    while time < leg.end.moment {
+    while time < piece.end.moment {
       // The search only stops at looks, and has accounted for all the earlier ones.
-      invariant is_look(leg, time) and match_looks_before(events, legs, time)
-      invariant identical(clearance, clearance_seen(legs, at, time))
+      invariant is_look(piece, time) and match_looks_before(events, pieces, time)
+      invariant identical(clearance, clearance_seen(pieces, at, time))
       invariant alternates(events)
       invariant is_up_after(departs_in_sun, events) == (clearance > 0.0)
       invariant every event in events {
-        every other in legs { is_seen(event, other) }
+        every other in pieces { is_seen(event, other) }
       }
 
       spec (before, from) = (events, time)
-      proof stays_on_track(legs, at, time)
+      proof stays_on_track(pieces, at, time)
       was_up = clearance > 0.0
-      step = if is_look_stale(legs, at, time) { 1s } else { safe_step(leg, time, clearance) }
-      time = min(time + step, leg.end.moment)
-      clearance = clearance_at(leg, time)
+      step = if is_look_stale(pieces, at, time) { 1s } else { safe_step(piece, time, clearance) }
+      time = min(time + step, piece.end.moment)
+      clearance = clearance_at(piece, time)
       is_up = clearance > 0.0
       if is_up != was_up {
-        events.push(event_at(leg, time, if is_up { :sunrise } else { :sunset }))
+        events.push(event_at(piece, time, if is_up { :sunrise } else { :sunset }))
       }
 
-      proof step_matches_looks(before, events, legs, at, from, time)
+      proof step_matches_looks(before, events, pieces, at, from, time)
     }
   }
 
-  proof no_looks_left(events, legs)
+  proof no_looks_left(events, pieces)
   events
 }
 
-// The look at a leg's start may be from a little before the aircraft gets there. No speed is too
-// fast, so that look says nothing about the sun on this leg.
-fn is_look_stale(legs: [Leg], at: Int, time: Moment) -> Bool {
-  require 0 <= at < legs.size
+// The look at a piece's start may be from a little before the aircraft gets there. No speed is too
+// fast, so that look says nothing about the sun on this piece.
+fn is_look_stale(pieces: [Piece], at: Int, time: Moment) -> Bool {
+  require 0 <= at < pieces.size
 
-  at > 0 and time == legs[at].start.moment and not legs[at - 1].is_seen_to_end()
+  at > 0 and time == pieces[at].start.moment and not pieces[at - 1].is_seen_to_end()
 }
 
 // Returns the sunrises and sunsets from the given time on.
@@ -173,8 +176,8 @@ pub fn upcoming(events: [SunEvent], now: Moment) -> List<SunEvent> {
 }
 
 // Returns how far the sun's top edge is above the horizon, in degrees. It's negative at night.
-fn clearance_at(leg: Leg, time: Moment) -> F64 {
-  sun.height(leg.up_at(time), time) + first_gleam + horizon_dip(leg.altitude_at(time))
+fn clearance_at(piece: Piece, time: Moment) -> F64 {
+  sun.height(piece.up_at(time), time) + first_gleam + horizon_dip(piece.altitude_at(time))
 }
 
 // Returns how far the horizon is below the level, in degrees. It's over 3° at cruising altitude.
@@ -187,24 +190,24 @@ fn horizon_dip(altitude: F64) -> F64 {
 // A fixed step would miss the brief glimpses of the sun that polar flights get.
 //
 // The turning Earth and the aircraft's travel may use up half of the clearance, and the horizon's
-// dip the other half. The dip only changes one way in a leg, so its ends are enough to bound it.
-fn safe_step(leg: Leg, time: Moment, clearance: F64) -> Duration {
+// dip the other half. The dip only changes one way in a piece, so its ends are enough to bound it.
+fn safe_step(piece: Piece, time: Moment, clearance: F64) -> Duration {
   claim result >= 1s
-  claim result % 1s == 0s or time + result >= leg.end.moment
-  claim if result > 1s and is_on_track(leg, time, clearance) {
-    is_steady(leg, time, min(time + result, leg.end.moment), clearance > 0.0)
+  claim result % 1s == 0s or time + result >= piece.end.moment
+  claim if result > 1s and is_on_track(piece, time, clearance) {
+    is_steady(piece, time, min(time + result, piece.end.moment), clearance > 0.0)
   }
 
   allowance = clearance.abs() / 2.0
-  speed = sun_speed + leg.ground_speed()
-  dip = horizon_dip(leg.altitude_at(time))
+  speed = sun_speed + piece.ground_speed()
+  dip = horizon_dip(piece.altitude_at(time))
 
   var seconds = (allowance / speed).to_int() else panic("the clearance is a finite angle")
   while seconds > 1 {
-    later = min(time + seconds * 1s, leg.end.moment)
-    if (horizon_dip(leg.altitude_at(later)) - dip).abs() <= allowance {
-      proof if is_on_track(leg, time, clearance) {
-        long_step_is_steady(leg, time, clearance, seconds)
+    later = min(time + seconds * 1s, piece.end.moment)
+    if (horizon_dip(piece.altitude_at(later)) - dip).abs() <= allowance {
+      proof if is_on_track(piece, time, clearance) {
+        long_step_is_steady(piece, time, clearance, seconds)
       }
 
       return seconds * 1s
@@ -216,23 +219,23 @@ fn safe_step(leg: Leg, time: Moment, clearance: F64) -> Duration {
   1s
 }
 
-fn event_at(leg: Leg, time: Moment, kind: SunEventKind) -> SunEvent {
-  SunEvent { kind, time, place: leg.up_at(time).place(), window: window_at(leg, time) }
+fn event_at(piece: Piece, time: Moment, kind: SunEventKind) -> SunEvent {
+  SunEvent { kind, time, place: piece.up_at(time).place(), window: window_at(piece, time) }
 }
 
-fn window_at(leg: Leg, time: Moment) -> Window? {
-  claim (result is none) == (leg.left is none or leg.arc * 6_371_000.0 < 100.0)
+fn window_at(piece: Piece, time: Moment) -> Window? {
+  claim (result is none) == (piece.leg.left is none or piece.leg.arc * 6_371_000.0 < 100.0)
 
   // A sun that's exactly ahead or behind is on the right.
-  claim if result is some(window) and leg.left is some(wing) {
+  claim if result is some(window) and piece.leg.left is some(wing) {
     (window.side == :left) == (sun.direction(time).dot(wing) > 0.0)
   }
 
-  if leg.arc * earth_radius < least_travel { return none }
-  left = try leg.left
+  if piece.leg.arc * earth_radius < least_travel { return none }
+  left = try piece.leg.left
   toward_sun = sun.direction(time)
   leftward = toward_sun.dot(left)
-  forward = toward_sun.dot(left.cross(leg.up_at(time)))
+  forward = toward_sun.dot(left.cross(piece.up_at(time)))
   Window {
     side: if leftward > 0.0 { :left } else { :right },
     degrees_from_nose: leftward.abs().atan2(forward).to_degrees(),
@@ -274,23 +277,24 @@ pub proof fn sun_is_on_the_reported_side(waypoints: [Waypoint], at: Size) {
         is_on_side(window.side, from.up(), to.up(), sun.direction(event.time))
       }
     } by {
-      seen_on_its_side(event, flight.legs[at], from, to)
+      seen_on_its_side(event, flight.pieces[at], from, to)
     }
   }
 }
 
-// The same holds after any number of new arrival times, which keep each leg between its waypoints.
+// The same holds after any number of new arrival times, which keep each piece between its
+// waypoints.
 pub proof fn sun_stays_on_the_reported_side(flight: Route, from: Waypoint, to: Waypoint) {
   claim every event in flight.known_events {
-    every leg in flight.legs {
-      if leg.is_between(from, to)
-          and leg.start.moment < event.time <= leg.end.moment
+    every piece in flight.pieces {
+      if piece.leg.is_between(from, to)
+          and piece.start.moment < event.time <= piece.end.moment
           and event.window is some(window) {
         is_on_side(window.side, from.up(), to.up(), sun.direction(event.time))
       }
     }
   } by {
-    seen_on_its_side(event, leg, from, to)
+    seen_on_its_side(event, piece, from, to)
   }
 }
 
@@ -310,13 +314,13 @@ spec fn is_on_side(side: Side, from: Vector, to: Vector, toward: Vector) -> Bool
 // every piece of the way between them, however short new arrival times have cut it.
 pub proof fn only_a_parked_aircraft_has_no_window(flight: Route, from: Waypoint, to: Waypoint) {
   claim every event in flight.known_events {
-    every leg in flight.legs {
-      if leg.is_between(from, to) and leg.start.moment < event.time <= leg.end.moment {
+    every piece in flight.pieces {
+      if piece.leg.is_between(from, to) and piece.start.moment < event.time <= piece.end.moment {
         (event.window is none) == are_under_100_meters_apart(from.up(), to.up())
       }
     }
   } by {
-    seen_with_its_window(event, leg, from, to)
+    seen_with_its_window(event, piece, from, to)
   }
 }
 

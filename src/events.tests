@@ -2,7 +2,7 @@ import random
 import ./globe { Latitude, Vector }
 import ./helpers { any_estimate, utc, waypoint }
 import ./instant { Instant }
-import ./route { Waypoint }
+import ./route { Leg, Waypoint }
 
 fn kinds(events: [SunEvent]) -> List<SunEventKind> { events.map(event => event.kind) }
 
@@ -124,16 +124,15 @@ test "a sun that's exactly ahead or behind is on the right, and one just left of
 
   (swing, side) = each((0.0, Side.right), (-1e-12, Side.right), (1e-12, Side.left))
   leg = Leg {
-    start: Instant(time),
-    end: Instant(time + 1h),
     origin: Vector { x: 0.0, y: 0.0, z: 1.0 },
     arc: 0.1,
     left: wing.plus(toward_sun.times(swing)),
-    start_altitude: 0.0,
-    end_altitude: 0.0,
+    origin_altitude: 0.0,
+    destination_altitude: 0.0,
   }
 
-  window = window_at(leg, time) else panic("a moving aircraft has a window")
+  piece = Piece { leg, start: Instant(time), end: Instant(time + 1h) }
+  window = window_at(piece, time) else panic("a moving aircraft has a window")
   expect window.side == side and window.degrees_from_nose.is_near(degrees, 1e-6)
 }
 
@@ -143,10 +142,10 @@ test "a sunrise is found on time after a leg that takes under a microsecond" {
   dash = Route([waypoint("2027-03-20 06:00", 0.0, -90.0), waypoint("2027-03-20 07:00", 0.0, 0.0)])
   parked = standing(0.0, 0.0, "2027-03-20 06:00", "2027-03-20 12:00")
   turn = Instant.after(dash.departure(), each(0, 999_999))
-  legs = [Leg { ..dash.legs[0], end: turn }, Leg { ..parked.legs[0], start: turn }]
+  pieces = [Piece { ..dash.pieces[0], end: turn }, Piece { ..parked.pieces[0], start: turn }]
 
-  expect kinds(search(legs)) == [:sunrise]
-  expect search(legs) == sun_events(parked)
+  expect kinds(search(pieces)) == [:sunrise]
+  expect search(pieces) == sun_events(parked)
 }
 
 test "a flight at either end of the clock has its events" {
@@ -168,34 +167,39 @@ test "a year on the date line has one sunrise and one sunset a day" {
 test "a route keeps the events that a new search finds" {
   route = standing(0.0, 0.0, "2027-03-20 00:00", "2027-03-22 00:00")
   expect kinds(sun_events(route)) == [:sunrise, :sunset, :sunrise, :sunset]
-  expect sun_events(route) == search(route.legs)
+  expect sun_events(route) == search(route.pieces)
 }
 
-fn expect_to_be_smooth(legs: [Leg], seed: u32) {
+fn expect_to_be_smooth(pieces: [Piece], seed: u32) {
   var rng = random.new(seed)
-  for at, leg in legs {
-    if at > 0 and legs[at - 1].is_seen_to_end() { expect meet_smoothly(legs[at - 1], leg) }
-    if leg.start.moment == leg.end.moment { continue }
+  for at, piece in pieces {
+    if at > 0 and pieces[at - 1].is_seen_to_end() { expect meet_smoothly(pieces[at - 1], piece) }
+    if piece.start.moment == piece.end.moment { continue }
 
-    length = (leg.end.moment - leg.start.moment).micros()
+    length = (piece.end.moment - piece.start.moment).micros()
     for _ in 0..100 {
-      // These range from the whole leg down to nothing.
+      // These range from the whole piece down to nothing.
       gaps = List.filled_by(3, _ => (rng.below(length + 1) >> rng.below(30)) * 1us)
-      first = if rng.below(2) == 0 { leg.start.moment + gaps[0] } else { leg.end.moment - gaps[0] }
-      middle = min(first + gaps[1], leg.end.moment)
-      span = Span { first, middle, last: min(middle + gaps[2], leg.end.moment) }
-      expect span.is_in(leg) and moves_smoothly(leg, span)
+      first = if rng.below(2) == 0 {
+        piece.start.moment + gaps[0]
+      } else {
+        piece.end.moment - gaps[0]
+      }
+
+      middle = min(first + gaps[1], piece.end.moment)
+      span = Span { first, middle, last: min(middle + gaps[2], piece.end.moment) }
+      expect span.is_in(piece) and moves_smoothly(piece, span)
     }
   }
 }
 
 fn expect_to_stay_smooth(plan: Route, seed: u32) {
-  expect_to_be_smooth(plan.legs, seed)
+  expect_to_be_smooth(plan.pieces, seed)
   var flight = plan, rng = random.new(seed)
   for _ in 0..4 {
     (now, arrival) = any_estimate(flight, edit rng)
     flight = flight.with_arrival(now, arrival)
-    expect_to_be_smooth(flight.legs, seed)
+    expect_to_be_smooth(flight.pieces, seed)
   }
 }
 

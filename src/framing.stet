@@ -56,11 +56,10 @@ pub proof fn flight_is_on_the_screen(planned: Route, width: Int, height: Int, pl
 // Unless a leg goes over a pole, it heads east or west all the way, for under 180°. So its ends are
 // enough to give its longitudes.
 pub fn extent_of(planned: Route) -> Extent {
-  Place { latitude, longitude } = planned.legs[0].origin.place()
+  Place { latitude, longitude } = planned.pieces[0].leg.origin.place()
   var extent = Extent { south: latitude, north: latitude, west: longitude, east: longitude }
   var east = longitude
-  for leg in planned.legs {
-    if leg.start_progress > 0.0 { continue }  // Its first piece has covered the whole way.
+  planned.for_each_leg(leg => {
     for progress in [0.0, 1.0] {
       place = leg.up_after(progress).place()
       east = place.longitude + 360.0 * ((east - place.longitude) / 360.0).round()
@@ -68,7 +67,7 @@ pub fn extent_of(planned: Route) -> Extent {
     }
 
     if bulge_of(leg) is some(farthest) { extent.include(farthest, east) }
-  }
+  })
 
   extent
 }

@@ -1,21 +1,22 @@
-// Proves that each event belongs to one leg, and that rounding can't put its sun on the wrong side.
+// Proves that each event belongs to one piece, and that rounding can't put its sun on the wrong
+// side.
 
 part of events
 
-internal proof fn legs_are_in_order(legs: [Leg]) {
-  require are_joined(legs)
+internal proof fn pieces_are_in_order(pieces: [Piece]) {
+  require are_joined(pieces)
 
-  claim every later in 0..legs.size {
-    every at in 0..later { legs[at].end.moment <= legs[later].start.moment }
+  claim every later in 0..pieces.size {
+    every at in 0..later { pieces[at].end.moment <= pieces[later].start.moment }
   }
 
-  if legs.size > 0 { legs_are_in_order(legs[..legs.size - 1]) }
+  if pieces.size > 0 { pieces_are_in_order(pieces[..pieces.size - 1]) }
 }
 
-proof fn seen_on_its_side(event: SunEvent, leg: Leg, from: Waypoint, to: Waypoint) {
-  require leg.is_between(from, to),
-    is_seen(event, leg),
-    leg.start.moment < event.time <= leg.end.moment
+proof fn seen_on_its_side(event: SunEvent, piece: Piece, from: Waypoint, to: Waypoint) {
+  require piece.leg.is_between(from, to),
+    is_seen(event, piece),
+    piece.start.moment < event.time <= piece.end.moment
 
   claim if event.window is some(window) {
     is_on_side(window.side, from.up(), to.up(), sun.direction(event.time))
@@ -26,10 +27,10 @@ proof fn seen_on_its_side(event: SunEvent, leg: Leg, from: Waypoint, to: Waypoin
   }
 }
 
-proof fn seen_with_its_window(event: SunEvent, leg: Leg, from: Waypoint, to: Waypoint) {
-  require leg.is_between(from, to),
-    is_seen(event, leg),
-    leg.start.moment < event.time <= leg.end.moment
+proof fn seen_with_its_window(event: SunEvent, piece: Piece, from: Waypoint, to: Waypoint) {
+  require piece.leg.is_between(from, to),
+    is_seen(event, piece),
+    piece.start.moment < event.time <= piece.end.moment
 
   claim (event.window is none) == are_under_100_meters_apart(from.up(), to.up())
 }

@@ -38,10 +38,10 @@ proof fn ends_are_unskipped(waypoints: [Waypoint]) {
   claim kept.size >= 2 and kept[0] == 0 and kept[kept.size - 1] == waypoints.size - 1
 }
 
-proof fn one_leg_joins(leg: Leg, other: Leg, from: Waypoint, to: Waypoint) {
-  require leg.joins(from, to), other.joins(from, to)
+proof fn one_piece_joins(piece: Piece, other: Piece, from: Waypoint, to: Waypoint) {
+  require piece.joins(from, to), other.joins(from, to)
 
-  claim identical(leg, other)
+  claim identical(piece, other)
 }
 
 proof fn faults_are_kept(plan: [Waypoint], shorter: [Waypoint]) {
