@@ -7,6 +7,7 @@ import ./src/events
 import ./src/framing
 import ./src/globe
 import ./src/picture
+import ./src/plan
 import ./src/route
 import ./src/shading
 import ./src/sun
@@ -20,9 +21,9 @@ pub type Longitude = globe.Longitude
 pub type Picture = picture.Picture
 pub type PictureError = picture.PictureError
 
-pub type Waypoint = route.Waypoint
+pub type Waypoint = plan.Waypoint
 pub type Route = route.Route
-pub type RouteError = route.RouteError
+pub type RouteError = plan.RouteError
 pub type ArrivalError = route.ArrivalError
 
 pub type SunEvent = events.SunEvent

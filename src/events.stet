@@ -6,7 +6,8 @@
 part looks, proofs/sides, proofs/steps
 
 import ./globe { Place, Vector }
-import ./route { Piece, Route, Waypoint, are_joined, unskipped }
+import ./plan { Waypoint, unskipped }
+import ./route { Piece, Route, are_joined }
 import ./sun
 
 pub type SunEventKind = sunrise | sunset

@@ -2,7 +2,8 @@ import random
 import time
 import ./globe { Place }
 import ./picture { Picture }
-import ./route { Route, Waypoint }
+import ./plan { Waypoint }
+import ./route { Route }
 import ./views { View }
 
 // Reads a time such as "2027-03-20 12:00".

@@ -1,45 +1,12 @@
 // A planned route. From each waypoint to the next, the aircraft follows the shortest great circle
 // at a steady speed, and climbs or descends at a steady rate.
 
-part arrivals, proofs/skipping, proofs/stretching
+part arrivals, proofs/stretching
 
 import ./events { SunEvent }
-import ./globe { Latitude, Place, Vector }
+import ./globe { Place, Vector }
 import ./instant { Instant }
-
-pub data Waypoint {
-  time: Moment,
-  latitude: F64,   // Degrees north.
-  longitude: F64,  // Degrees east. Past the date line, 190 and -170 are the same.
-  altitude: F64,   // Meters above sea level.
-}
-
-// Each number is the index of the waypoint that's at fault, with any skipped ones counted.
-pub type RouteError =
-  | too_few_waypoints
-  | bad_position(Int)
-  | time_not_later(Int)
-  | opposite_side_of_earth(Int)
-  | too_long(Int)
-
-RouteError is Shown {
-  fn text(self) -> Text {
-    match self {
-      :too_few_waypoints => "a route needs at least two waypoints with different times"
-      :bad_position(at) => "waypoint {at} is beyond a pole, or has a number that isn't finite"
-      :time_not_later(at) => "waypoint {at} is earlier than the one before it"
-      :opposite_side_of_earth(at) => {
-        "waypoint {at} is exactly opposite the one flown before it, so it needs another in between"
-      }
-      :too_long(at) => {
-        "waypoint {at} is more than {longest_flight / 1h} hours after the departure, which is too long"
-      }
-    }
-  }
-}
-
-// A longer route has a wrong date, and searching years for sunrises would freeze the screen.
-const longest_flight = 48h
+import ./plan { RouteError, Waypoint, longest_flight }
 
 // Waypoints that are this close, in radians, are the same place. It's about 6 mm.
 const same_place = 1e-9
@@ -108,70 +75,11 @@ internal spec fn Leg.is_between(self, from: Waypoint, to: Waypoint) -> Bool {
     and (if @left is some(left) { identical(left, axis.times(1.0 / axis.length())) })
 }
 
-spec fn is_position(point: Waypoint) -> Bool {
-  -90.0 <= point.latitude <= 90.0 and point.longitude.is_finite() and point.altitude.is_finite()
-}
-
-spec fn are_opposite(a: Waypoint, b: Waypoint) -> Bool {
-  not (a.up().cross(b.up()).length() > 1e-9) and a.up().dot(b.up()) < 0.0
-}
-
-spec fn are_in_order(waypoints: [Waypoint]) -> Bool {
-  every at in 1..waypoints.size { waypoints[at - 1].time <= waypoints[at].time }
-}
-
-// The times are in order, and at least two of them are different.
-spec fn has_a_flight(waypoints: [Waypoint]) -> Bool {
-  waypoints.size >= 2
-    and are_in_order(waypoints)
-    and waypoints[0].time < waypoints[waypoints.size - 1].time
-}
-
-// Of the waypoints in a row that have one time, all but the first are skipped. At the arrival time,
-// all but the last are.
-spec fn is_skipped(waypoints: [Waypoint], at: Int) -> Bool {
-  require 0 <= at < waypoints.size
-
-  if waypoints[at].time == waypoints[waypoints.size - 1].time {
-    at < waypoints.size - 1
-  } else {
-    at > 0 and waypoints[at].time == waypoints[at - 1].time
-  }
-}
-
-// The indexes of the waypoints that aren't skipped.
-internal spec fn unskipped(waypoints: [Waypoint]) -> [Int] {
-  range_list(0, waypoints.size).filter(at => not is_skipped(waypoints, at))
-}
-
-spec fn has_no_fault(waypoints: [Waypoint]) -> Bool {
-  kept = unskipped(waypoints)
-  has_a_flight(waypoints)
-    and waypoints[waypoints.size - 1].time - waypoints[0].time <= 48h
-    and (every point in waypoints { is_position(point) })
-    and (every i in 1..kept.size { not are_opposite(waypoints[kept[i - 1]], waypoints[kept[i]]) })
-}
-
 pub fn Route.new(waypoints: [Waypoint]) -> Route fails RouteError {
-  spec kept = unskipped(waypoints)
+  spec kept = plan.unskipped(waypoints)
 
-  // A route is refused only for a fault that it has, at the waypoint that's named.
-  claim if fails problem {
-    match problem {
-      :too_few_waypoints => every point in waypoints { point.time == waypoints[0].time }
-      :bad_position(at) => 0 <= at < waypoints.size and not is_position(waypoints[at])
-      :time_not_later(at) => 0 < at < waypoints.size and waypoints[at].time < waypoints[at - 1].time
-      :opposite_side_of_earth(at) => any i in 1..kept.size {
-        at == kept[i] and are_opposite(waypoints[kept[i - 1]], waypoints[at])
-      }
-      :too_long(at) => 0 < at < waypoints.size
-        and waypoints[waypoints.size - 1].time - waypoints[0].time > 48h
-        and waypoints[at].time - waypoints[0].time > 48h
-        and every point in waypoints[..at] { point.time - waypoints[0].time <= 48h }
-    }
-  }
-
-  claim succeeds == has_no_fault(waypoints)
+  claim if fails problem { plan.has_fault(waypoints, problem) }
+  claim succeeds == plan.has_no_fault(waypoints)
 
   claim if succeeds {
     result.pieces.size == kept.size - 1 and every i, piece in result.pieces {
@@ -184,20 +92,8 @@ pub fn Route.new(waypoints: [Waypoint]) -> Route fails RouteError {
       and result.arrival() == waypoints[waypoints.size - 1].time
   }
 
-  if waypoints.size < 2 { fail :too_few_waypoints }
-  if waypoints.find_where(point => not point.is_valid()) is some(at) { fail :bad_position(at) }
-  for at in 1..waypoints.size {
-    if waypoints[at].time < waypoints[at - 1].time { fail :time_not_later(at) }
-  }
-
-  proof times_are_in_order(waypoints)
-  departure = waypoints[0].time
-  if waypoints[waypoints.size - 1].time == departure { fail :too_few_waypoints }
-  if waypoints.find_where(point => point.time - departure > longest_flight) is some(at) {
-    fail :too_long(at)
-  }
-
-  flown = flown_indexes(waypoints)
+  plan.check_positions_and_times(waypoints)
+  flown = plan.flown_indexes(waypoints)
   var pieces = List<Piece>()
   for at in 1..flown.size {
     // There's a piece for each pair of flown waypoints so far.
@@ -208,7 +104,7 @@ pub fn Route.new(waypoints: [Waypoint]) -> Route fails RouteError {
 
     // None of those pairs is opposite.
     invariant every i in 1..at {
-      not are_opposite(waypoints[flown[i - 1]], waypoints[flown[i]])
+      not plan.are_opposite(waypoints[flown[i - 1]], waypoints[flown[i]])
     }
 
     (from, to) = (waypoints[flown[at - 1]], waypoints[flown[at]])
@@ -221,27 +117,33 @@ pub fn Route.new(waypoints: [Waypoint]) -> Route fails RouteError {
 
 // A plan gives the very same route as it would without its skipped waypoints, and so the same
 // places, events and windows.
-pub proof fn skipping_is_leaving_out(plan: [Waypoint], shorter: [Waypoint]) {
-  require identical(shorter, unskipped(plan).map(at => plan[at]))
+pub proof fn skipping_is_leaving_out(full: [Waypoint], shorter: [Waypoint]) {
+  require identical(shorter, plan.unskipped(full).map(at => full[at]))
 
   // Both are accepted or neither is, unless the plan has a bad position or is out of order.
-  claim if are_in_order(plan) and every point in plan { is_position(point) } {
-    has_no_fault(plan) == has_no_fault(shorter)
+  claim if plan.are_in_order(full) and every point in full { plan.is_position(point) } {
+    plan.has_no_fault(full) == plan.has_no_fault(shorter)
   }
 
-  claim if Route.new(plan) returns route and Route.new(shorter) returns other {
+  claim if Route.new(full) returns route and Route.new(shorter) returns other {
     identical(route, other)
   }
 
-  if not are_in_order(plan) { return }
-  faults_are_kept(plan, shorter)
-  if Route.new(plan) returns route and Route.new(shorter) returns other {
+  if not plan.are_in_order(full) { return }
+  plan.faults_are_kept(full, shorter)
+  if Route.new(full) returns route and Route.new(shorter) returns other {
     prove every i in 0..route.pieces.size { identical(route.pieces[i], other.pieces[i]) } by {
       one_piece_joins(route.pieces[i], other.pieces[i], shorter[i], shorter[i + 1])
     }
 
     prove identical(route.pieces, other.pieces)
   }
+}
+
+proof fn one_piece_joins(piece: Piece, other: Piece, from: Waypoint, to: Waypoint) {
+  require piece.joins(from, to), other.joins(from, to)
+
+  claim identical(piece, other)
 }
 
 pub fn Route.departure(self) -> Moment { @pieces[0].start.moment }
@@ -279,38 +181,6 @@ spec fn is_flown(pieces: [Piece], at: Int, time: Moment) -> Bool {
   pieces[at].start.moment < time <= pieces[at].end.moment
     or (at == 0 and time == pieces[at].start.moment)
 }
-
-// Returns the indexes of the waypoints that are flown. Of those that share a time, that's the
-// first, or at the arrival the last, so that the flight still begins and ends at its airports.
-fn flown_indexes(waypoints: [Waypoint]) -> List<Int> {
-  proved require has_a_flight(waypoints)
-
-  claim result == unskipped(waypoints)
-  claim result.size >= 2 and result[0] == 0 and result[result.size - 1] == waypoints.size - 1
-  claim every at in result { 0 <= at < waypoints.size }
-  claim every i in 1..result.size { waypoints[result[i - 1]].time < waypoints[result[i]].time }
-
-  proof times_are_in_order(waypoints)
-  last = waypoints.size - 1
-  var flown: List<Int> = [0]
-  for at in 1..last {
-    invariant flown == range_list(0, at).filter(i => not is_skipped(waypoints, i))
-    invariant flown.size > 0 and flown[0] == 0
-    invariant every i in flown { 0 <= i < at and waypoints[i].time < waypoints[last].time }
-    invariant every i in 1..flown.size { waypoints[flown[i - 1]].time < waypoints[flown[i]].time }
-
-    if waypoints[at - 1].time < waypoints[at].time < waypoints[last].time { flown.push(at) }
-  }
-
-  flown.push(last)
-  flown
-}
-
-fn Waypoint.is_valid(self) -> Bool {
-  Latitude.of(@latitude) is not none and @longitude.is_finite() and @altitude.is_finite()
-}
-
-internal fn Waypoint.up(self) -> Vector { globe.up_at(@latitude, @longitude.floor_mod(360.0)) }
 
 fn leg_between(from: Waypoint, to: Waypoint, to_index: Int) -> Leg fails RouteError {
   (origin, destination) = (from.up(), to.up())

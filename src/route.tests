@@ -113,9 +113,3 @@ test "a route that can't be flown is refused" {
   expect Route([first, Waypoint { ..second, longitude: bad }]) fails :bad_position(1)
   expect Route([first, Waypoint { ..second, altitude: bad }]) fails :bad_position(1)
 }
-
-test "any position is a unit vector" (latitude: Latitude, longitude: F64) {
-  point = Waypoint { time: Moment.epoch(), latitude, longitude, altitude: 0.0 }
-  if not point.is_valid() { return }
-  expect point.up().length().is_near(1.0, 1e-12) and point.up().is_in_range()
-}

@@ -1,5 +1,6 @@
 import ./helpers { any_view, is_at }
-import ./route { Route, Waypoint }
+import ./plan { Waypoint }
+import ./route { Route }
 
 fn View.touch(self, column: Int, row: Int) -> Place? { @place_of(Pixel { column, row }) }
 

@@ -1,6 +1,6 @@
 // Proves what the order of a plan's times says about which waypoints are skipped.
 
-part of route
+part of plan
 
 proof fn times_are_in_order(waypoints: [Waypoint]) {
   require are_in_order(waypoints)
@@ -38,13 +38,7 @@ proof fn ends_are_unskipped(waypoints: [Waypoint]) {
   claim kept.size >= 2 and kept[0] == 0 and kept[kept.size - 1] == waypoints.size - 1
 }
 
-proof fn one_piece_joins(piece: Piece, other: Piece, from: Waypoint, to: Waypoint) {
-  require piece.joins(from, to), other.joins(from, to)
-
-  claim identical(piece, other)
-}
-
-proof fn faults_are_kept(plan: [Waypoint], shorter: [Waypoint]) {
+internal proof fn faults_are_kept(plan: [Waypoint], shorter: [Waypoint]) {
   spec kept = unskipped(plan)
 
   require are_in_order(plan), identical(shorter, kept.map(at => plan[at]))
