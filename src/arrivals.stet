@@ -53,8 +53,8 @@ pub fn Route.with_arrival(self, now: Moment, arrival: Moment) -> Route fails Arr
 
   stretch = Stretch { from, old_arrival: @arrival(), new_arrival: arrival }
   cut = cut_at(@pieces, from)
-  pieces = cut.map(piece => piece.stretched(stretch))
-  proof events.pieces_are_in_order(cut)
+  pieces = cut.map(piece => stretch.apply(piece))
+  proof pieces_are_in_order(cut)
   proof stretched_pieces_are_a_flight(cut, pieces, stretch)
   Route { pieces, known_events: events.search(pieces) }
 }
@@ -79,29 +79,19 @@ fn cut_at(pieces: [Piece], time: Moment) -> List<Piece> {
     }
   }
 
-  proof events.pieces_are_in_order(pieces)
+  proof pieces_are_in_order(pieces)
   at = pieces.find_where(piece => piece.is_under_way(time)) else return pieces
   pieces[..at] + [pieces[at].before(time), pieces[at].after(time)] + pieces[at + 1..]
 }
 
-fn Piece.is_under_way(self, time: Moment) -> Bool { @start < Instant(time) < @end }
-
-fn Piece.before(self, time: Moment) -> Piece {
-  Piece { ..self, end: Instant(time), end_progress: @progress(time) }
-}
-
-fn Piece.after(self, time: Moment) -> Piece {
-  Piece { ..self, start: Instant(time), start_progress: @progress(time) }
-}
-
-fn Piece.stretched(self, stretch: Stretch) -> Piece {
-  claim if @end <= Instant(stretch.old_arrival) { stretch.turns(self, result) }
-
-  Piece { ..self, start: stretch.move(@start), end: stretch.move(@end) }
-}
-
 data Stretch { from: Moment, old_arrival: Moment, new_arrival: Moment }
   where from < old_arrival and from < new_arrival
+
+fn Stretch.apply(self, piece: Piece) -> Piece {
+  claim if piece.end <= Instant(@old_arrival) { @turns(piece, result) }
+
+  Piece { ..piece, start: @move(piece.start), end: @move(piece.end) }
+}
 
 // Returns when a point of the flight is now due, given when it was. It's rounded down to a
 // picosecond, so nothing but the end of the last piece is ever moved to the arrival.
@@ -139,13 +129,6 @@ spec fn Stretch.turns(self, piece: Piece, into: Piece) -> Bool {
     )
     and @moves(piece.start, into.start)
     and @moves(piece.end, into.end)
-}
-
-spec fn Piece.is_cut_into(self, head: Piece, tail: Piece, time: Moment) -> Bool {
-  (identical(head.leg, @leg) and identical(tail.leg, @leg))
-    and (head.start == @start and head.end == Instant(time) and tail.end == @end)
-    and identical((head.start_progress, head.end_progress), (@start_progress, @progress(time)))
-    and identical((tail.start_progress, tail.end_progress), (@progress(time), @end_progress))
 }
 
 // The flight lands at the very same place.

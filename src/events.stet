@@ -6,8 +6,9 @@
 part looks, proofs/sides, proofs/steps
 
 import ./globe { Place, Vector }
+import ./piece { Piece, are_joined, pieces_are_in_order }
 import ./plan { Waypoint, unskipped }
-import ./route { Piece, Route, are_joined }
+import ./route { Route }
 import ./sun
 
 pub type SunEventKind = sunrise | sunset

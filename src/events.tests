@@ -2,7 +2,7 @@ import random
 import ./globe { Latitude, Vector }
 import ./helpers { any_estimate, utc, waypoint }
 import ./instant { Instant }
-import ./route { Leg }
+import ./leg { Leg }
 
 fn kinds(events: [SunEvent]) -> List<SunEventKind> { events.map(event => event.kind) }
 

@@ -3,7 +3,8 @@
 part proofs/extents
 
 import ./globe { Latitude, Longitude, Place }
-import ./route { Leg, Route }
+import ./leg { Leg }
+import ./route { Route }
 import ./views { ScreenSide, Span, View, ViewError }
 
 // The most of the screen's width or height that the path takes, unless even 360° is too little.

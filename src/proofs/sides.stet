@@ -3,16 +3,6 @@
 
 part of events
 
-internal proof fn pieces_are_in_order(pieces: [Piece]) {
-  require are_joined(pieces)
-
-  claim every later in 0..pieces.size {
-    every at in 0..later { pieces[at].end.moment <= pieces[later].start.moment }
-  }
-
-  if pieces.size > 0 { pieces_are_in_order(pieces[..pieces.size - 1]) }
-}
-
 proof fn seen_on_its_side(event: SunEvent, piece: Piece, from: Waypoint, to: Waypoint) {
   require piece.leg.is_between(from, to),
     is_seen(event, piece),

@@ -34,7 +34,7 @@ proof fn lands_where_its_pieces_end(route: Route) {
       and identical(found, some(last.leg.up_after(last.end_progress).place()))
   }
 
-  events.pieces_are_in_order(route.pieces)
+  pieces_are_in_order(route.pieces)
   end_is_reached(last)
 }
 
