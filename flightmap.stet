@@ -13,6 +13,7 @@ import ./src/shading
 import ./src/sun
 import ./src/view_shading
 import ./src/views
+import ./src/windows
 
 pub type Place = globe.Place
 pub type Latitude = globe.Latitude
@@ -28,8 +29,8 @@ pub type ArrivalError = route.ArrivalError
 
 pub type SunEvent = events.SunEvent
 pub type SunEventKind = events.SunEventKind
-pub type Window = events.Window
-pub type Side = events.Side
+pub type Window = windows.Window
+pub type Side = windows.Side
 
 pub type View = views.View
 pub type ViewError = views.ViewError

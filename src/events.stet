@@ -3,21 +3,17 @@
 // Nothing here knows of calendar days or longitudes. It follows the flight in UTC, and reports each
 // time that the sun changes from down to up or back, so the date line can't add or lose one.
 
-part looks, proofs/sides, proofs/steps
+part looks, proofs/steps
 
-import ./globe { Place, Vector }
+import ./globe { Place }
+import ./horizon { clearance_at, first_gleam, horizon_dip }
 import ./piece { Piece, are_joined, pieces_are_in_order }
 import ./plan { Waypoint, unskipped }
 import ./route { Route }
 import ./sun
+import ./windows { Window, are_under_100_meters_apart, is_on_side, window_at, window_is_right }
 
 pub type SunEventKind = sunrise | sunset
-
-// As seen by a passenger who faces forward.
-pub type Side = left | right
-
-// The angle is 0 for a sun that's straight ahead, 90 off the wing tip, and 180 straight behind.
-pub data Window { side: Side, degrees_from_nose: F64 }
 
 pub data SunEvent {
   kind: SunEventKind,
@@ -25,16 +21,6 @@ pub data SunEvent {
   place: Place,
   window: Window?,  // This is none between waypoints that are under 100 meters apart.
 }
-
-const earth_radius = 6_371_000.0  // In meters.
-
-// Waypoints that are fewer meters apart may be two fixes of one gate, which say nothing of the way
-// that the aircraft faces.
-const least_travel = 100.0
-
-// How far the sun's center is below the horizon when its top edge appears, in degrees. It's the
-// sun's radius, and the bending of its light by the air.
-const first_gleam = 0.833
 
 // The sun never moves across the sky faster than this, in degrees a second.
 const sun_speed = 362.0 / 86_400.0
@@ -177,17 +163,6 @@ pub fn upcoming(events: [SunEvent], now: Moment) -> List<SunEvent> {
   copy events[first..]
 }
 
-// Returns how far the sun's top edge is above the horizon, in degrees. It's negative at night.
-fn clearance_at(piece: Piece, time: Moment) -> F64 {
-  sun.height(piece.up_at(time), time) + first_gleam + horizon_dip(piece.altitude_at(time))
-}
-
-// Returns how far the horizon is below the level, in degrees. It's over 3° at cruising altitude.
-fn horizon_dip(altitude: F64) -> F64 {
-  if altitude <= 0.0 { return 0.0 }
-  (earth_radius / (earth_radius + altitude)).acos().to_degrees()
-}
-
 // Returns a whole number of seconds in which the sun can't reach the horizon, or else one second.
 // A fixed step would miss the brief glimpses of the sun that polar flights get.
 //
@@ -225,36 +200,6 @@ fn event_at(piece: Piece, time: Moment, kind: SunEventKind) -> SunEvent {
   SunEvent { kind, time, place: piece.up_at(time).place(), window: window_at(piece, time) }
 }
 
-fn window_at(piece: Piece, time: Moment) -> Window? {
-  claim (result is none) == (piece.leg.left is none or piece.leg.arc * 6_371_000.0 < 100.0)
-
-  // A sun that's exactly ahead or behind is on the right.
-  claim if result is some(window) and piece.leg.left is some(wing) {
-    (window.side == :left) == (sun.direction(time).dot(wing) > 0.0)
-  }
-
-  if piece.leg.arc * earth_radius < least_travel { return none }
-  left = try piece.leg.left
-  toward_sun = sun.direction(time)
-  leftward = toward_sun.dot(left)
-  forward = toward_sun.dot(left.cross(piece.up_at(time)))
-  Window {
-    side: if leftward > 0.0 { :left } else { :right },
-    degrees_from_nose: leftward.abs().atan2(forward).to_degrees(),
-  }
-}
-
-// Whether a direction is to the left of someone who goes from one place to another, by the sign of
-// a determinant. It shares no arithmetic with the code.
-spec fn leftness(from: Vector, to: Vector, toward: Vector) -> F64 {
-  from.x * (to.y * toward.z - to.z * toward.y)
-    - from.y * (to.x * toward.z - to.z * toward.x)
-    + from.z * (to.x * toward.y - to.y * toward.x)
-}
-
-// Going east along the equator, the North Pole is on the left.
-claim leftness(globe.up_at(0.0, 0.0), globe.up_at(0.0, 10.0), globe.up_at(90.0, 0.0)) > 0.0
-
 // A passenger who looks out of the side that they're told finds the sun there. The margin is for
 // rounding, when the sun is all but straight ahead or behind.
 pub proof fn sun_is_on_the_reported_side(waypoints: [Waypoint], at: Size) {
@@ -279,7 +224,8 @@ pub proof fn sun_is_on_the_reported_side(waypoints: [Waypoint], at: Size) {
         is_on_side(window.side, from.up(), to.up(), sun.direction(event.time))
       }
     } by {
-      seen_on_its_side(event, flight.pieces[at], from, to)
+      prove is_seen(event, flight.pieces[at])
+      window_is_right(flight.pieces[at], event.time, from, to)
     }
   }
 }
@@ -296,19 +242,8 @@ pub proof fn sun_stays_on_the_reported_side(flight: Route, from: Waypoint, to: W
       }
     }
   } by {
-    seen_on_its_side(event, piece, from, to)
-  }
-}
-
-spec fn is_on_side(side: Side, from: Vector, to: Vector, toward: Vector) -> Bool {
-  opaque
-
-  if from.is_in_range() and to.is_in_range() and toward.is_in_range() {
-    if side == :left {
-      leftness(from, to, toward) >= -1e-12
-    } else {
-      leftness(from, to, toward) <= 1e-12
-    }
+    prove is_seen(event, piece)
+    window_is_right(piece, event.time, from, to)
   }
 }
 
@@ -322,11 +257,7 @@ pub proof fn only_a_parked_aircraft_has_no_window(flight: Route, from: Waypoint,
       }
     }
   } by {
-    seen_with_its_window(event, piece, from, to)
+    prove is_seen(event, piece)
+    window_is_right(piece, event.time, from, to)
   }
-}
-
-// The prover can't follow `atan2`, so it has to be told that places within 6 mm count too.
-spec fn are_under_100_meters_apart(a: Vector, b: Vector) -> Bool {
-  a.angle_to(b) * 6_371_000.0 < 100.0 or not (a.cross(b).length() > 1e-9)
 }

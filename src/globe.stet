@@ -10,6 +10,8 @@ pub type Longitude = F64 where -180.0 <= it <= 180.0
 
 pub data Place { latitude: Latitude, longitude: Longitude }
 
+pub const earth_radius = 6_371_000.0  // In meters.
+
 // Brings degrees east into the range from -180 to 180, from up to a turn outside it.
 pub fn wrapped(east: F64) -> F64 {
   if east > 180.0 { east - 360.0 } else if east < -180.0 { east + 360.0 } else { east }

@@ -1,29 +1,6 @@
-// Proves that each event belongs to one piece, and that rounding can't put its sun on the wrong
-// side.
+// Proves that rounding can't put the sun on the wrong side.
 
-part of events
-
-proof fn seen_on_its_side(event: SunEvent, piece: Piece, from: Waypoint, to: Waypoint) {
-  require piece.leg.is_between(from, to),
-    is_seen(event, piece),
-    piece.start.moment < event.time <= piece.end.moment
-
-  claim if event.window is some(window) {
-    is_on_side(window.side, from.up(), to.up(), sun.direction(event.time))
-  }
-
-  if event.window is some(window) {
-    wing_tells_the_side(window.side, from.up(), to.up(), sun.direction(event.time))
-  }
-}
-
-proof fn seen_with_its_window(event: SunEvent, piece: Piece, from: Waypoint, to: Waypoint) {
-  require piece.leg.is_between(from, to),
-    is_seen(event, piece),
-    piece.start.moment < event.time <= piece.end.moment
-
-  claim (event.window is none) == are_under_100_meters_apart(from.up(), to.up())
-}
+part of windows
 
 proof fn wing_tells_the_side(side: Side, from: Vector, to: Vector, toward: Vector) {
   spec axis = from.cross(to)
