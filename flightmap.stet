@@ -154,9 +154,9 @@ pub fn flight_view(planned: Route, width: Int, height: Int) -> View fails ViewEr
 // Returns the sunrises and sunsets of the whole flight, in order.
 pub fn sun_events(planned: Route) -> List<SunEvent> {
   claim events.alternates(result)
-  claim events.are_events_of(result, planned)
+  claim route.are_events_of(result, planned)
 
-  events.sun_events(planned)
+  route.sun_events(planned)
 }
 
 // Returns the place where the sun is straight overhead.

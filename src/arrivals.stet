@@ -56,7 +56,7 @@ pub fn Route.with_arrival(self, now: Moment, arrival: Moment) -> Route fails Arr
   pieces = cut.map(piece => stretch.apply(piece))
   proof pieces_are_in_order(cut)
   proof stretched_pieces_are_a_flight(cut, pieces, stretch)
-  Route { pieces, known_events: events.search(pieces) }
+  Route { pieces, known_events: search(pieces) }
 }
 
 // Returns the same flight, with any piece that's under way at the given time cut in two there.
@@ -177,6 +177,7 @@ pub proof fn new_arrival_makes_no_jump(
   } else if route.with_arrival(now, arrival) returns next {
     (piece, from) = (route.pieces[at], max(now, route.departure()))
     stretch = Stretch { from, old_arrival: route.arrival(), new_arrival: arrival }
+    pieces_are_in_order(route.pieces)  // Without this step, the proof takes far longer.
     past_is_kept(piece, cut_at(route.pieces, from)[at], next.pieces[at], stretch, time)
   }
 }

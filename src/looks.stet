@@ -1,6 +1,6 @@
 // What it means that no sunrise or sunset is missed or made up. Only claims and tests use this.
 
-part of events
+part of search
 
 // A passenger looks out at each waypoint, and every second after it. There's an event at just those
 // looks that find the sun up when the one before found it down, or the other way around.

@@ -1,16 +1,20 @@
 // A planned route. From each waypoint to the next, the aircraft follows the shortest great circle
 // at a steady speed, and climbs or descends at a steady rate.
 
-part arrivals, proofs/stretching
+part arrivals, proofs/stretching, route_events
 
-import ./events { SunEvent }
+import ./events { SunEvent, alternates }
 import ./globe { Place }
+import ./horizon { clearance_at }
 import ./instant { Instant }
 import ./leg { Leg, leg_between }
 import ./piece {
   Piece, Progress, is_flight, is_flown, one_piece_joins, part_way, pieces_are_in_order,
 }
 import ./plan { RouteError, Waypoint, longest_flight }
+import ./search { fit_flight, is_seen, is_up_after, search }
+import ./sun
+import ./windows
 
 // A map asks for the same sunrises and sunsets in every frame, so a route finds them when it's
 // made.
@@ -20,8 +24,8 @@ pub type Route {
 } where pieces.size > 0
   claim is_flight(@pieces)
   claim @pieces[@pieces.size - 1].end.moment - @pieces[0].start.moment <= 48h
-  claim identical(@known_events, events.search(@pieces))
-  claim events.fit_flight(@known_events, @pieces)
+  claim identical(@known_events, search(@pieces))
+  claim fit_flight(@known_events, @pieces)
 
 pub fn Route.new(waypoints: [Waypoint]) -> Route fails RouteError {
   spec kept = plan.unskipped(waypoints)
@@ -60,7 +64,7 @@ pub fn Route.new(waypoints: [Waypoint]) -> Route fails RouteError {
     pieces.push(Piece { leg, start: Instant(from.time), end: Instant(to.time) })
   }
 
-  Route { pieces, known_events: events.search(pieces) }
+  Route { pieces, known_events: search(pieces) }
 }
 
 // A plan gives the very same route as it would without its skipped waypoints, and so the same

@@ -1,6 +1,6 @@
 // Proves that the search's long steps skip no look at which the sun would have risen or set.
 
-part of events
+part of search
 
 spec fn match_looks_before(events: [SunEvent], pieces: [Piece], time: Moment) -> Bool {
   opaque

@@ -1,7 +1,10 @@
 import random
+import ./events { SunEventKind }
 import ./globe { Latitude }
 import ./helpers { any_estimate, utc, waypoint }
 import ./instant { Instant }
+import ./plan { Waypoint }
+import ./route { Route, sun_events }
 import ./windows { Side }
 
 fn kinds(events: [SunEvent]) -> List<SunEventKind> { events.map(event => event.kind) }
