@@ -49,11 +49,6 @@ pub fn render(day: Picture, night: Picture, now: Moment, planned: Route) -> Flig
 
   claim if succeeds { events.alternates(result.upcoming) }
   claim if succeeds {
-    every event in result.upcoming { event.time >= now }
-  }
-
-  // None that's still to come is left out.
-  claim if succeeds {
     identical(result.upcoming, sun_events(planned).filter(event => event.time >= now))
   }
 

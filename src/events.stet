@@ -29,11 +29,10 @@ pub fn upcoming(events: [SunEvent], now: Moment) -> List<SunEvent> {
   proved require alternates(events)
 
   claim alternates(result)
-  claim result.size <= events.size and identical(result[..], events[events.size - result.size..])
-  claim every event in events[..events.size - result.size] { event.time < now }
-  claim every event in result { event.time >= now }
   claim identical(result, events.filter(event => event.time >= now))
 
   first = events.find_where(event => event.time >= now) else events.size
+  prove every event in events[..first] { event.time < now }
+  prove every event in events[first..] { event.time >= now }
   copy events[first..]
 }

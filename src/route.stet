@@ -3,16 +3,15 @@
 
 part arrivals, proofs/stretching, route_events
 
-import ./events { SunEvent, alternates }
+import ./events { SunEvent }
 import ./globe { Place }
-import ./horizon { clearance_at }
 import ./instant { Instant }
 import ./leg { Leg, leg_between }
 import ./piece {
   Piece, Progress, is_flight, is_flown, one_piece_joins, part_way, pieces_are_in_order,
 }
 import ./plan { RouteError, Waypoint, longest_flight }
-import ./search { fit_flight, is_seen, is_up_after, search }
+import ./search { fit_flight, is_seen, search }
 import ./sun
 import ./windows
 

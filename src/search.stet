@@ -15,7 +15,7 @@ import ./windows { window_at }
 const sun_speed = 362.0 / 86_400.0
 
 // Whether the sun is up after these events, if it was as given before them.
-internal spec fn is_up_after(was_up: Bool, events: [SunEvent]) -> Bool {
+spec fn is_up_after(was_up: Bool, events: [SunEvent]) -> Bool {
   if events.last() is some(event) { event.kind == :sunrise } else { was_up }
 }
 
@@ -32,7 +32,9 @@ internal spec fn is_seen(event: SunEvent, piece: Piece) -> Bool {
   }
 }
 
-// All that the search claims, in a form that a route can claim of the events that it keeps.
+// All that the search claims, in a form that a route can claim of the events that it keeps. They
+// alternate, within the flight. A flight that leaves in the sun has a sunset first, and one that
+// lands in it a sunrise last. Each event is what's seen at its time, and none is missed.
 internal spec fn fit_flight(events: [SunEvent], pieces: [Piece]) -> Bool {
   require pieces.size > 0
 

@@ -47,6 +47,7 @@ spec fn leftness(from: Vector, to: Vector, toward: Vector) -> F64 {
 // Going east along the equator, the North Pole is on the left.
 claim leftness(globe.up_at(0.0, 0.0), globe.up_at(0.0, 10.0), globe.up_at(90.0, 0.0)) > 0.0
 
+// The margin is for rounding, when the sun is all but straight ahead or behind.
 internal spec fn is_on_side(side: Side, from: Vector, to: Vector, toward: Vector) -> Bool {
   opaque
 
