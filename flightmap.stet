@@ -43,8 +43,8 @@ pub data FlightMap { map: Picture, upcoming: List<SunEvent> }
 // Returns the map as it looks now, and the sunrises and sunsets that are still to come.
 pub fn render(day: Picture, night: Picture, now: Moment, planned: Route) -> FlightMap
     fails PictureError {
-  claim if shading.have_one_size(day, night) { succeeds } else { fails :different_sizes }
-  claim if succeeds { shading.have_one_size(result.map, day) }
+  claim if picture.have_one_size(day, night) { succeeds } else { fails :different_sizes }
+  claim if succeeds { picture.have_one_size(result.map, day) }
   claim if succeeds { shading.is_map(result.map.pixels, day, night, now) }
 
   claim if succeeds { events.alternates(result.upcoming) }
@@ -57,8 +57,8 @@ pub fn render(day: Picture, night: Picture, now: Moment, planned: Route) -> Flig
 
 // Returns the map as it looks at the given time. The two pictures have to be the same size.
 pub fn shade(day: Picture, night: Picture, time: Moment) -> Picture fails PictureError {
-  claim if shading.have_one_size(day, night) { succeeds } else { fails :different_sizes }
-  claim if succeeds { shading.have_one_size(result, day) }
+  claim if picture.have_one_size(day, night) { succeeds } else { fails :different_sizes }
+  claim if succeeds { picture.have_one_size(result, day) }
   claim if succeeds { shading.is_map(result.pixels, day, night, time) }
 
   shading.shade(day, night, time)
@@ -68,7 +68,7 @@ pub fn shade(day: Picture, night: Picture, time: Moment) -> Picture fails Pictur
 // have as many pixels as each picture. A failure leaves it as it was.
 pub fn shade_into(edit frame: [u32], day: Picture, night: Picture, time: Moment)
     fails PictureError {
-  claim succeeds == (shading.have_one_size(day, night) and frame.size == day.pixels.size)
+  claim succeeds == (picture.have_one_size(day, night) and frame.size == day.pixels.size)
   claim if fails problem { problem == shading.problem_with(frame.size, day, night) }
   claim if succeeds { shading.is_map(frame, day, night, time) } else { frame == old frame }
 

@@ -5,6 +5,9 @@ part proofs/lines, proofs/one_level, proofs/shortcuts, proofs/weights
 import ./plain
 import ./twilight { Stop, stops }
 
+// How many pixels are shaded side by side.
+pub const lanes = 16
+
 // The sine of the sun's height at each stop.
 pub const edges = stop_sines()
 pub const full_night = edges[0]

@@ -40,6 +40,10 @@ pub fn Picture.new(width: Size, height: Size, take pixels: List<u32>) -> Picture
   Picture { width, height, pixels }
 }
 
+pub spec fn have_one_size(a: Picture, b: Picture) -> Bool {
+  a.width == b.width and a.height == b.height
+}
+
 // Returns the latitude at the center of a row of pixels.
 pub fn Picture.latitude_of(self, row: Int) -> F64 { 90.0 - 180.0 * (F64(row) + 0.5) / F64(@height) }
 

@@ -1,18 +1,18 @@
-// Shades one row of the map.
+// Shades one row of the whole map or of a view, and says how many rows each core takes.
 
-import ./blend { full_day, full_night, is_shaded, shade_pixel }
+import ./blend { full_day, full_night, is_shaded, lanes, shade_pixel }
+import ./light { RowLight }
 import ./runs
-
-// How many pixels are shaded side by side.
-pub const lanes = 16
 
 // In a narrower row, the runs are too short to be worth finding.
 pub const least_run_width = 800
 
-// How the sun's height varies along one row of pixels.
-pub data RowLight { offset: F32, swing: F32 }
+// Each core takes a strip of rows at a time. Fewer pixels than this aren't worth handing out.
+const least_strip_size = 16_384
 
-pub inline fn RowLight.sine(self, cosine: F32) -> F32 { @offset + @swing * cosine }
+internal inline fn strip_rows(width: Size) -> Int {
+  lanes * least_strip_size.ceil_div(lanes * width)
+}
 
 pub simd fn shade_row(edit out: [u32], day: [u32], night: [u32], cosines: [F32], light: RowLight) {
   require day.size == out.size, night.size == out.size, cosines.size == out.size

@@ -8,8 +8,8 @@
 // will switch at nearly the same places, so each block prefetches the pixels that are below its
 // own.
 
-import ./blend { Band, edges, full_day, full_night, is_shaded }
-import ./rows { RowLight, lanes }
+import ./blend { Band, edges, full_day, full_night, is_shaded, lanes }
+import ./light { RowLight }
 
 // How many pixels ahead the frame is prefetched.
 const write_ahead = 512

@@ -1,29 +1,20 @@
-// Shades the map with SIMD. plain.stet is the version to read first, and the claims compare them.
-//
-// The sine of the sun's height at a pixel is `offset + swing * cosine`, where the first two depend
-// only on the row, and the last only on the column. So a pixel needs no trigonometry.
+// Shades the whole map with SIMD. Read plain.stet first, which the claims compare it with.
 
 part proofs/maps
 
-import ./blend { is_shaded }
+import ./blend { is_shaded, lanes }
 import ./globe { Place }
-import ./picture { Picture, PictureError }
+import ./light { RowLight, cosine_at, light_at }
+import ./picture { Picture, PictureError, have_one_size }
 import ./plain
-import ./rows { RowLight, lanes, shade_row }
+import ./rows { shade_row, strip_rows }
 import ./sun
-
-// Each core takes a strip of rows at a time. Fewer pixels than this aren't worth handing out.
-const least_strip_size = 16_384
 
 // The lights of several rows, which are worked out side by side.
 data RowLights { offsets: [F32; lanes], swings: [F32; lanes] }
 
 inline fn RowLights.at(self, k: Size) -> RowLight {
   RowLight { offset: @offsets[k], swing: @swings[k] }
-}
-
-pub spec fn have_one_size(a: Picture, b: Picture) -> Bool {
-  a.width == b.width and a.height == b.height
 }
 
 // What a caller is told when a frame and two pictures don't all match.
@@ -113,10 +104,6 @@ pub fn shade_into(edit frame: [u32], day: Picture, night: Picture, time: Moment)
   }
 }
 
-internal inline fn strip_rows(width: Size) -> Int {
-  lanes * least_strip_size.ceil_div(lanes * width)
-}
-
 // Draws a strip of whole rows, which begins at the map's pixel `start`.
 fn shade_strip(
   edit strip: [u32],
@@ -157,14 +144,6 @@ inline fn row_light(map: Picture, row: Int, overhead: Place) -> RowLight {
   light_at(map.latitude_of(row), overhead)
 }
 
-internal inline fn light_at(latitude: F64, overhead: Place) -> RowLight {
-  (north, declination) = (latitude.to_radians(), overhead.latitude.to_radians())
-  RowLight {
-    offset: F32(north.sin() * declination.sin()),
-    swing: F32(north.cos() * declination.cos()),
-  }
-}
-
 // Returns the lights of the rows from `top` on. It doesn't matter if some are past the last row.
 simd fn row_lights(map: Picture, top: Size, overhead: Place) -> RowLights {
   claim are_lights(result, map, top, overhead)
@@ -180,11 +159,6 @@ simd fn row_lights(map: Picture, top: Size, overhead: Place) -> RowLights {
 
 inline fn column_cosine(map: Picture, column: Size, overhead: Place) -> F32 {
   cosine_at(map.longitude_of(column), overhead)
-}
-
-// Returns the cosine of the angle between a longitude and the sun's.
-internal inline fn cosine_at(longitude: F64, overhead: Place) -> F32 {
-  F32((longitude - overhead.longitude).to_radians().cos())
 }
 
 simd fn column_cosines(map: Picture, overhead: Place) -> List<F32> {

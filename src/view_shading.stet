@@ -5,10 +5,11 @@ part proofs/screens
 
 import ./blend { is_shaded }
 import ./globe { Latitude, Place }
-import ./picture { Picture, PictureError }
+import ./light { cosine_at, light_at }
+import ./picture { Picture, PictureError, have_one_size }
 import ./plain
-import ./rows { shade_row }
-import ./shading { cosine_at, have_one_size, light_at }
+import ./rows { shade_row, strip_rows }
+import ./shading
 import ./sun
 import ./views { Pixel, View }
 
@@ -83,7 +84,7 @@ pub fn shade_into(edit frame: [u32], day: Picture, night: Picture, time: Moment,
 
   // Without this step, a program that calls `shade_view_into` takes minutes longer to prove.
   prove columns.fit(day, view, overhead)
-  frame.parallel_chunks(shading.strip_rows(width) * width, (start, edit strip) => {
+  frame.parallel_chunks(strip_rows(width) * width, (start, edit strip) => {
     shade_strip(edit strip, start, day, night, view, columns, overhead)
   })
 }
