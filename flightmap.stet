@@ -93,7 +93,7 @@ pub fn render_view(
   }
 
   claim if succeeds {
-    view_shading.is_map(result.map.pixels, day, night, now, view)
+    view_shading.is_view(result.map.pixels, day, night, now, view)
   }
 
   claim if succeeds { events.alternates(result.upcoming) }
@@ -115,7 +115,7 @@ pub fn shade_view(day: Picture, night: Picture, time: Moment, view: View) -> Pic
   }
 
   claim if succeeds { result.width == view.width and result.height == view.height }
-  claim if succeeds { view_shading.is_map(result.pixels, day, night, time, view) }
+  claim if succeeds { view_shading.is_view(result.pixels, day, night, time, view) }
 
   var pixels = List.filled(view.width * view.height, u32(0))
   shade_view_into(edit pixels, day, night, time, view)
@@ -132,7 +132,7 @@ pub fn shade_view_into(edit frame: [u32], day: Picture, night: Picture, time: Mo
   }
 
   claim if succeeds {
-    view_shading.is_map(frame, day, night, time, view)
+    view_shading.is_view(frame, day, night, time, view)
   } else {
     frame == old frame
   }

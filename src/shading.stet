@@ -4,7 +4,9 @@ part proofs/maps
 
 import ./blend { is_shaded, lanes }
 import ./globe { Place }
-import ./light { RowLight, cosine_at, light_at }
+import ./light {
+  RowLight, cosine_at, keeps_the_rules_at, light_at, shaded_pixel_keeps_the_rules, sine_at,
+}
 import ./picture { Picture, PictureError, have_one_size }
 import ./plain
 import ./rows { shade_row, strip_rows }
@@ -28,30 +30,19 @@ pub spec fn problem_with(frame_size: Int, day: Picture, night: Picture) -> Pictu
 pub spec fn is_map(pixels: [u32], day: Picture, night: Picture, time: Moment) -> Bool {
   overhead = sun.direction(time).place()
   pixels.size == day.pixels.size
-    and (every at in 0..pixels.size { is_shaded_at(pixels[at], day, night, at, overhead) })
-    and (every at in 0..pixels.size { keeps_the_rules_at(pixels[at], day, night, at, overhead) })
+    and (every at in 0..pixels.size { is_map_pixel(pixels[at], day, night, at, overhead) })
 }
 
-// The plain version says where the pixel is, and how high the sun is there.
-spec fn keeps_the_rules_at(
-  pixel: u32,
-  day: Picture,
-  night: Picture,
-  at: Int,
-  overhead: Place,
-) -> Bool {
+// For the rules, it's the plain version that says where the pixel is.
+spec fn is_map_pixel(pixel: u32, day: Picture, night: Picture, at: Int, overhead: Place) -> Bool {
   opaque
 
-  if not (0 <= at < min(day.pixels.size, night.pixels.size)) { return false }
-  if plain.place_of(at, day.width, day.height) returns place
-      and plain.has_sines_in_range(place, overhead) {
-    blend.keeps_the_rules(
-      pixel,
-      day.pixels[at],
-      night.pixels[at],
-      plain.sine_of_height(place, overhead),
-    )
-  }
+  if day.width == 0 or not (0 <= at < min(day.pixels.size, night.pixels.size)) { return false }
+  sine = sine_at(day.latitude_of(at / day.width), day.longitude_of(at % day.width), overhead)
+  is_shaded(pixel, day.pixels[at], night.pixels[at], sine)
+    and (if plain.place_of(at, day.width, day.height) returns place {
+      keeps_the_rules_at(pixel, day.pixels[at], night.pixels[at], place, overhead)
+    })
 }
 
 // Returns the map as it looks at the given time.
@@ -97,11 +88,6 @@ pub fn shade_into(edit frame: [u32], day: Picture, night: Picture, time: Moment)
   frame.parallel_chunks(strip_rows(width) * width, (start, edit strip) => {
     shade_strip(edit strip, start, day, night, cosines, overhead)
   })
-
-  prove every at in 0..frame.size { is_shaded_at(frame[at], day, night, at, overhead) }
-  prove every at in 0..frame.size { keeps_the_rules_at(frame[at], day, night, at, overhead) } by {
-    shaded_pixel_keeps_the_rules(frame[at], day, night, at, overhead)
-  }
 }
 
 // Draws a strip of whole rows, which begins at the map's pixel `start`.
@@ -116,7 +102,7 @@ fn shade_strip(
   require day.width > 0, start % day.width == 0
   proved require are_cosines(cosines, day, overhead)
 
-  claim every x in 0..strip.size { is_shaded_at(strip[x], day, night, start + x, overhead) }
+  claim every x in 0..strip.size { is_map_pixel(strip[x], day, night, start + x, overhead) }
 
   width = day.width
   var done: Size = 0, row = start / width, top = row, lights = row_lights(day, top, overhead)
@@ -193,14 +179,4 @@ spec fn are_cosines(cosines: [F32], map: Picture, overhead: Place) -> Bool {
 
 spec fn are_lights(lights: RowLights, map: Picture, top: Size, overhead: Place) -> Bool {
   every k in 0..lanes { identical(lights.at(k), row_light(map, top + k, overhead)) }
-}
-
-// Whether the map's pixel at an index is just what shading it by itself would give.
-spec fn is_shaded_at(pixel: u32, day: Picture, night: Picture, at: Int, overhead: Place) -> Bool {
-  opaque
-
-  if day.width == 0 or not (0 <= at < min(day.pixels.size, night.pixels.size)) { return false }
-  light = row_light(day, at / day.width, overhead)
-  sine = light.sine(column_cosine(day, at % day.width, overhead))
-  is_shaded(pixel, day.pixels[at], night.pixels[at], sine)
 }

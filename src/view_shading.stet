@@ -5,11 +5,10 @@ part proofs/screens
 
 import ./blend { is_shaded }
 import ./globe { Latitude, Place }
-import ./light { cosine_at, light_at }
+import ./light { cosine_at, keeps_the_rules_at, light_at, shaded_pixel_keeps_the_rules, sine_at }
 import ./picture { Picture, PictureError, have_one_size }
 import ./plain
 import ./rows { shade_row, strip_rows }
-import ./shading
 import ./sun
 import ./views { Pixel, View }
 
@@ -33,17 +32,16 @@ pub spec fn problem_with(
 }
 
 // Each pixel is exact in full daylight and full night, and within one level of the plain version.
-// One that has no place is transparent black.
-pub spec fn is_map(pixels: [u32], day: Picture, night: Picture, time: Moment, view: View) -> Bool {
+// It's also just what shading it by itself would give. One that has no place is transparent black.
+pub spec fn is_view(pixels: [u32], day: Picture, night: Picture, time: Moment, view: View) -> Bool {
   overhead = sun.direction(time).place()
-  pixels.size == view.width * view.height and every at in 0..pixels.size {
-    keeps_the_rules_at(pixels[at], day, night, view, at, overhead)
-  }
+  pixels.size == view.width * view.height
+    and every at in 0..pixels.size { is_view_pixel(pixels[at], day, night, view, at, overhead) }
 }
 
 // The view says where the pixel is. The plain version says which of the pictures' pixels hold that
 // place, and how high the sun is there.
-spec fn keeps_the_rules_at(
+spec fn is_view_pixel(
   pixel: u32,
   day: Picture,
   night: Picture,
@@ -57,10 +55,9 @@ spec fn keeps_the_rules_at(
   if view.place_of(Pixel { column: at % view.width, row: at / view.width }) returns found {
     place = found else return pixel == 0
     source = plain.index_of(place, day.width, day.height)
-    if plain.has_sines_in_range(place, overhead) {
-      exact = plain.sine_of_height(place, overhead)
-      blend.keeps_the_rules(pixel, day.pixels[source], night.pixels[source], exact)
-    }
+    sine = sine_at(place.latitude, place.longitude, overhead)
+    is_shaded(pixel, day.pixels[source], night.pixels[source], sine)
+      and keeps_the_rules_at(pixel, day.pixels[source], night.pixels[source], place, overhead)
   }
 }
 
@@ -69,7 +66,7 @@ pub fn shade_into(edit frame: [u32], day: Picture, night: Picture, time: Moment,
     fails PictureError {
   claim succeeds == (are_usable(day, night) and frame.size == view.width * view.height)
   claim if fails problem { problem == problem_with(frame.size, day, night, view) }
-  claim if succeeds { is_map(frame, day, night, time, view) } else { frame == old frame }
+  claim if succeeds { is_view(frame, day, night, time, view) } else { frame == old frame }
 
   (width, height) = (view.width, view.height)
   if night.width != day.width or night.height != day.height { fail :different_sizes }
@@ -103,7 +100,7 @@ fn shade_strip(
   proved require are_usable(day, night), columns.fit(day, view, overhead)
 
   claim every x in 0..strip.size {
-    keeps_the_rules_at(strip[x], day, night, view, start + x, overhead)
+    is_view_pixel(strip[x], day, night, view, start + x, overhead)
   }
 
   width = view.width
@@ -115,7 +112,7 @@ fn shade_strip(
 
     // Each of their pixels is right.
     invariant every x in 0..done {
-      keeps_the_rules_at(strip[x], day, night, view, start + x, overhead)
+      is_view_pixel(strip[x], day, night, view, start + x, overhead)
     }
 
     // The buffers still hold the row that was gathered last.
@@ -136,16 +133,16 @@ fn shade_strip(
       light = light_at(latitude, overhead)
       shade_row(edit strip[done..done + width], day_row, night_row, columns.cosines, light)
       prove every x in 0..width {
-        keeps_the_rules_at(strip[done + x], day, night, view, row * width + x, overhead)
+        is_view_pixel(strip[done + x], day, night, view, row * width + x, overhead)
       } by {
-        shaded_pixel_keeps_the_rules(strip[done + x], day, night, view, x, row, overhead)
+        pixel_fits_the_view(strip[done + x], day, night, view, x, row, overhead)
       }
     } else {
       strip[done..done + width].fill(0)
       prove every x in 0..width {
-        keeps_the_rules_at(0, day, night, view, row * width + x, overhead)
+        is_view_pixel(0, day, night, view, row * width + x, overhead)
       } by {
-        blank_pixel_keeps_the_rules(day, night, view, x, row, overhead)
+        blank_pixel_fits_the_view(day, night, view, x, row, overhead)
       }
     }
 

@@ -24,48 +24,23 @@ proof fn row_is_shaded(
   }
 
   claim every x in 0..day.width {
-    is_shaded_at(pixels[x], day, night, row * day.width + x, overhead)
+    is_map_pixel(pixels[x], day, night, row * day.width + x, overhead)
   } by {
     prove (row * day.width + x) / day.width == row and (row * day.width + x) % day.width == x
+    pixel_fits_the_map(pixels[x], day, night, row * day.width + x, overhead)
   }
 }
 
-proof fn shaded_pixel_keeps_the_rules(
-  pixel: u32,
-  day: Picture,
-  night: Picture,
-  at: Size,
-  overhead: Place,
-) {
-  require is_shaded_at(pixel, day, night, at, overhead)
+proof fn pixel_fits_the_map(pixel: u32, day: Picture, night: Picture, at: Size, overhead: Place) {
+  require day.width > 0, at < min(day.pixels.size, night.pixels.size)
 
-  claim keeps_the_rules_at(pixel, day, night, at, overhead)
+  spec sine = sine_at(day.latitude_of(at / day.width), day.longitude_of(at % day.width), overhead)
 
-  if plain.place_of(at, day.width, day.height) returns place
-      and plain.has_sines_in_range(place, overhead) {
-    sine_is_near_at(place, overhead)
-    sine =
-      row_light(day, at / day.width, overhead).sine(column_cosine(day, at % day.width, overhead))
-    exact = plain.sine_of_height(place, overhead)
-    blend.pixel_keeps_the_rules(day.pixels[at], night.pixels[at], sine, exact)
+  require is_shaded(pixel, day.pixels[at], night.pixels[at], sine)
+
+  claim is_map_pixel(pixel, day, night, at, overhead)
+
+  if plain.place_of(at, day.width, day.height) returns place {
+    shaded_pixel_keeps_the_rules(pixel, day.pixels[at], night.pixels[at], place, overhead)
   }
-}
-
-pub proof fn sine_is_near_at(place: Place, overhead: Place) {
-  require plain.has_sines_in_range(place, overhead)
-
-  claim blend.is_near_sine(
-    light_at(place.latitude, overhead).sine(cosine_at(place.longitude, overhead)),
-    plain.sine_of_height(place, overhead),
-  )
-
-  (north, tilt) = (place.latitude.to_radians(), overhead.latitude.to_radians())
-  hour_angle = (place.longitude - overhead.longitude).to_radians()
-  sines_are_near(north.sin(), tilt.sin(), north.cos(), tilt.cos(), hour_angle.cos())
-}
-
-proof fn sines_are_near(a: F64, b: F64, c: F64, d: F64, e: F64) {
-  require a.abs() <= 1.0, b.abs() <= 1.0, c.abs() <= 1.0, d.abs() <= 1.0, e.abs() <= 1.0
-
-  claim blend.is_near_sine(F32(a * b) + F32(c * d) * F32(e), a * b + c * d * e)
 }

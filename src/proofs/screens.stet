@@ -2,7 +2,7 @@
 
 part of view_shading
 
-proof fn shaded_pixel_keeps_the_rules(
+proof fn pixel_fits_the_view(
   pixel: u32,
   day: Picture,
   night: Picture,
@@ -12,47 +12,24 @@ proof fn shaded_pixel_keeps_the_rules(
   overhead: Place,
 ) {
   require are_usable(day, night), column < view.width, row < view.height
-  require is_shaded_for(
-    pixel,
-    day,
-    night,
-    view.latitude_of(row),
-    view.longitude_of(column),
-    overhead,
-  )
-  require -90.0 <= view.latitude_of(row) <= 90.0
 
-  claim keeps_the_rules_at(pixel, day, night, view, row * view.width + column, overhead)
+  spec latitude = view.latitude_of(row)
+  spec longitude = view.longitude_of(column)
+  spec source = day.row_at(latitude) * day.width + day.column_at(longitude)
+  spec sine = sine_at(latitude, longitude, overhead)
+
+  require -90.0 <= latitude <= 90.0, source < min(day.pixels.size, night.pixels.size)
+  require is_shaded(pixel, day.pixels[source], night.pixels[source], sine)
+
+  claim is_view_pixel(pixel, day, night, view, row * view.width + column, overhead)
 
   index_is_undone(view, column, row)
-  if view.place_of(Pixel { column, row }) returns some(place)
-      and plain.has_sines_in_range(place, overhead) {
-    shading.sine_is_near_at(place, overhead)
-    source = plain.index_of(place, day.width, day.height)
-    sine = light_at(place.latitude, overhead).sine(cosine_at(place.longitude, overhead))
-    exact = plain.sine_of_height(place, overhead)
-    blend.pixel_keeps_the_rules(day.pixels[source], night.pixels[source], sine, exact)
+  if view.place_of(Pixel { column, row }) returns some(place) {
+    shaded_pixel_keeps_the_rules(pixel, day.pixels[source], night.pixels[source], place, overhead)
   }
 }
 
-// Whether a pixel is just what the fast code would give for one place by itself.
-spec fn is_shaded_for(
-  pixel: u32,
-  day: Picture,
-  night: Picture,
-  latitude: F64,
-  longitude: F64,
-  overhead: Place,
-) -> Bool {
-  require are_usable(day, night)
-
-  source = day.row_at(latitude) * day.width + day.column_at(longitude)
-  sine = light_at(latitude, overhead).sine(cosine_at(longitude, overhead))
-  source < min(day.pixels.size, night.pixels.size)
-    and is_shaded(pixel, day.pixels[source], night.pixels[source], sine)
-}
-
-proof fn blank_pixel_keeps_the_rules(
+proof fn blank_pixel_fits_the_view(
   day: Picture,
   night: Picture,
   view: View,
@@ -63,7 +40,7 @@ proof fn blank_pixel_keeps_the_rules(
   require are_usable(day, night), column < view.width, row < view.height
   require not (-90.0 <= view.latitude_of(row) <= 90.0)
 
-  claim keeps_the_rules_at(0, day, night, view, row * view.width + column, overhead)
+  claim is_view_pixel(0, day, night, view, row * view.width + column, overhead)
 }
 
 proof fn index_is_undone(view: View, column: Size, row: Size) {
