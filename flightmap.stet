@@ -1,5 +1,9 @@
 // Shades a seatback world map with daylight, twilight and city lights, and tells passengers when
 // and on which side the sun will appear.
+//
+// SPEC.md's rules are claimed on the calls below. `is_map` and `is_view` say that full daylight and
+// full night are exactly the pictures, and that every pixel is within one color level of the plain
+// version. `alternates` says that sunrises and sunsets take turns.
 
 pub module
 
@@ -69,7 +73,10 @@ pub fn shade(day: Picture, night: Picture, time: Moment) -> Picture fails Pictur
 pub fn shade_into(edit frame: [u32], day: Picture, night: Picture, time: Moment)
     fails PictureError {
   claim succeeds == (picture.have_one_size(day, night) and frame.size == day.pixels.size)
-  claim if fails problem { problem == shading.problem_with(frame.size, day, night) }
+  claim if fails problem {
+    problem == picture.size_error(day, night, day.width, day.height, frame.size)
+  }
+
   claim if succeeds { shading.is_map(frame, day, night, time) } else { frame == old frame }
 
   shading.shade_into(edit frame, day, night, time)
@@ -117,9 +124,7 @@ pub fn shade_view(day: Picture, night: Picture, time: Moment, view: View) -> Pic
   claim if succeeds { result.width == view.width and result.height == view.height }
   claim if succeeds { view_shading.is_view(result.pixels, day, night, time, view) }
 
-  var pixels = List.filled(view.width * view.height, u32(0))
-  shade_view_into(edit pixels, day, night, time, view)
-  Picture { width: view.width, height: view.height, pixels }
+  view_shading.shade(day, night, time, view)
 }
 
 // Like `shade_view`, but draws over a frame that you already have, which is faster. The frame has

@@ -44,6 +44,18 @@ pub spec fn have_one_size(a: Picture, b: Picture) -> Bool {
   a.width == b.width and a.height == b.height
 }
 
+// What a caller is told when the pictures differ in size, or the frame isn't `width` by `height`.
+pub spec fn size_error(
+  day: Picture,
+  night: Picture,
+  width: Size,
+  height: Size,
+  frame_size: Int,
+) -> PictureError {
+  if not have_one_size(day, night) { return :different_sizes }
+  :wrong_pixel_count(width, height, frame_size)
+}
+
 // Returns the latitude at the center of a row of pixels.
 pub fn Picture.latitude_of(self, row: Int) -> F64 { 90.0 - 180.0 * (F64(row) + 0.5) / F64(@height) }
 

@@ -7,7 +7,7 @@ import ./globe { Place }
 import ./light {
   RowLight, cosine_at, keeps_the_rules_at, light_at, shaded_pixel_keeps_the_rules, sine_at,
 }
-import ./picture { Picture, PictureError, have_one_size }
+import ./picture { Picture, PictureError, have_one_size, size_error }
 import ./plain
 import ./rows { shade_row, strip_rows }
 import ./sun
@@ -17,12 +17,6 @@ data RowLights { offsets: [F32; lanes], swings: [F32; lanes] }
 
 inline fn RowLights.at(self, k: Size) -> RowLight {
   RowLight { offset: @offsets[k], swing: @swings[k] }
-}
-
-// What a caller is told when a frame and two pictures don't all match.
-pub spec fn problem_with(frame_size: Int, day: Picture, night: Picture) -> PictureError {
-  if not have_one_size(day, night) { return :different_sizes }
-  :wrong_pixel_count(day.width, day.height, frame_size)
 }
 
 // Each pixel is exact in full daylight and full night, and within one level of the plain version.
@@ -73,7 +67,10 @@ pub proof fn map_is_near_the_plain_one(day: Picture, night: Picture, time: Momen
 pub fn shade_into(edit frame: [u32], day: Picture, night: Picture, time: Moment)
     fails PictureError {
   claim succeeds == (have_one_size(day, night) and frame.size == day.pixels.size)
-  claim if fails problem { problem == problem_with(frame.size, day, night) }
+  claim if fails problem {
+    problem == size_error(day, night, day.width, day.height, frame.size)
+  }
+
   claim if succeeds { is_map(frame, day, night, time) } else { frame == old frame }
 
   (width, height) = (day.width, day.height)

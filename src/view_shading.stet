@@ -6,7 +6,7 @@ part proofs/screens
 import ./blend { is_shaded }
 import ./globe { Latitude, Place }
 import ./light { cosine_at, keeps_the_rules_at, light_at, shaded_pixel_keeps_the_rules, sine_at }
-import ./picture { Picture, PictureError, have_one_size }
+import ./picture { Picture, PictureError, have_one_size, size_error }
 import ./plain
 import ./rows { shade_row, strip_rows }
 import ./sun
@@ -26,9 +26,8 @@ pub spec fn problem_with(
   night: Picture,
   view: View,
 ) -> PictureError {
-  if not have_one_size(day, night) { return :different_sizes }
-  if not are_usable(day, night) { return :empty }
-  :wrong_pixel_count(view.width, view.height, frame_size)
+  if have_one_size(day, night) and not are_usable(day, night) { return :empty }
+  size_error(day, night, view.width, view.height, frame_size)
 }
 
 // Each pixel is exact in full daylight and full night, and within one level of the plain version.
@@ -59,6 +58,21 @@ spec fn is_view_pixel(
     is_shaded(pixel, day.pixels[source], night.pixels[source], sine)
       and keeps_the_rules_at(pixel, day.pixels[source], night.pixels[source], place, overhead)
   }
+}
+
+// Returns what a view shows at the given time.
+pub fn shade(day: Picture, night: Picture, time: Moment, view: View) -> Picture fails PictureError {
+  claim succeeds == are_usable(day, night)
+  claim if fails problem {
+    problem == problem_with(view.width * view.height, day, night, view)
+  }
+
+  claim if succeeds { result.width == view.width and result.height == view.height }
+  claim if succeeds { is_view(result.pixels, day, night, time, view) }
+
+  var pixels = List.filled(view.width * view.height, u32(0))
+  shade_into(edit pixels, day, night, time, view)
+  Picture { width: view.width, height: view.height, pixels }
 }
 
 // Draws the view over every pixel of `frame`, which has to have as many as the screen.
