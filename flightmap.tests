@@ -1,4 +1,5 @@
-import ./src/helpers { noise, utc, waypoint }
+import ./src/helpers { utc, waypoint }
+import ./test/samples { noise }
 
 test "the sun is over the Bay of Bengal on a May morning in Europe" {
   place = sun_place(utc("2027-05-01 06:00"))

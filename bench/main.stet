@@ -1,15 +1,10 @@
 // Times the shading at the sizes of real screens, beside the plain version and a bare copy.
 
 import flightmap { Picture }
-import random
 import ../src/plain
+import ../test/samples { noise }
 
 const start = Moment.from_seconds(1_799_400_000)
-
-fn noise(width: Size, height: Size, seed: Int) -> Picture {
-  var rng = random.new(seed)
-  Picture(width, height, List.filled_by(width * height, _ => u32(rng.below(1 << 32))))
-}
 
 // Prints the best time of several frames. Each returns a pixel, so that its work can't be dropped.
 fn report<E>(name: Str, frames: Int, draw: fn(Moment) -> u32 fails E) fails E {

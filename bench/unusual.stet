@@ -1,14 +1,9 @@
 // Times tiny and unusual inputs, which tuning for a real screen and a real flight could slow down.
 
 import flightmap { Picture, Route, Waypoint }
-import random
+import ../test/samples { noise }
 
 const start = Moment.from_seconds(1_799_400_000)
-
-fn noise(width: Size, height: Size, seed: Int) -> Picture {
-  var rng = random.new(seed)
-  Picture(width, height, List.filled_by(width * height, _ => u32(rng.below(1 << 32))))
-}
 
 // Prints the mean time of a call. Each returns a number, so that its work can't be dropped.
 fn report<E>(name: Str, call: fn(Moment) -> Int fails E) fails E {

@@ -1,16 +1,10 @@
 // Times views, from the whole world to a close zoom, and from coarse pictures to very fine ones.
 
 import flightmap { Picture, View }
-import random
 import ../src/plain
+import ../test/samples { all_opaque, noise }
 
 const start = Moment.from_seconds(1_813_564_800)
-
-fn opaque_noise(width: Size, seed: Int) -> Picture {
-  var rng = random.new(seed)
-  pixels = List.filled_by(width * width / 2, _ => u32(rng.below(1 << 24)) | 0xff00_0000)
-  Picture(width, width / 2, pixels)
-}
 
 // Prints the mean time of a frame, over a whole day. Each returns a pixel, so that its work can't
 // be dropped.
@@ -25,7 +19,8 @@ fn report<E>(name: Str, frames: Int, draw: fn(Moment) -> u32 fails E) fails E {
 
 fn main() {
   for picture_width in [1024, 4096, 16_384] {
-    (day, night) = (opaque_noise(picture_width, 1), opaque_noise(picture_width, 2))
+    day = noise(picture_width, picture_width / 2, 1, all_opaque)
+    night = noise(picture_width, picture_width / 2, 2, all_opaque)
     for (width, span) in [(1920, 360.0), (1920, 120.0), (1920, 5.0), (3840, 120.0)] {
       view = View(width, width * 9 / 16, 40.0, 180.0, span)
       var frame = List.filled(view.width * view.height, u32(0))

@@ -1,6 +1,7 @@
 import random
 import ./blend { edges }
 import ./plain
+import ../test/samples { any_pixels }
 
 test "any colors are within one level of the plain blend, all through twilight" (
   day: u32,
@@ -28,13 +29,6 @@ fn any_sines(edit rng: random.Rng, width: Size) -> List<F32> {
 
   sines.truncate(width)
   sines
-}
-
-// One pixel in `gap` has any alpha, and the rest are opaque.
-fn any_pixels(edit rng: random.Rng, width: Size, gap: Int) -> List<u32> {
-  List.filled_by(width, _ => {
-    u32(rng.below(1 << 32)) | if rng.below(gap) == 0 { 0 } else { u32(0xff00_0000) }
-  })
 }
 
 test "a row of any width is exactly what each pixel gives by itself" (seed: u32, extra: u8) {

@@ -1,6 +1,7 @@
-import ./helpers { noise, utc }
+import ./helpers { utc }
 import ./plain
 import ./globe
+import ../test/samples { noise }
 
 // Wide enough for several blocks, with every length of remainder.
 type Width = Int where 0 <= it <= 70

@@ -6,11 +6,7 @@ import random
 import ../src/globe
 import ../src/plain
 import ../src/sun
-
-fn noise(width: Size, height: Size, seed: Int) -> Picture {
-  var rng = random.new(seed)
-  Picture(width, height, List.filled_by(width * height, _ => u32(rng.below(1 << 32))))
-}
+import ./samples { noise }
 
 fn count_wrong_pixels(day: Picture, night: Picture, time: Moment) -> Int {
   map = flightmap.shade(day, night, time)

@@ -2,21 +2,13 @@
 // untuned version. They have to be taken again if the colors or the solar model change on purpose.
 
 import flightmap { Picture }
-import random
-
-// One pixel in `gap` has any alpha, and the rest are opaque.
-fn noise(width: Size, height: Size, gap: Int, seed: Int) -> Picture {
-  var rng = random.new(seed)
-  Picture(width, height, List.filled_by(width * height, _ => {
-    u32(rng.below(1 << 32)) | if rng.below(gap) == 0 { 0 } else { u32(0xff00_0000) }
-  }))
-}
+import ./samples { all_opaque, noise }
 
 // Covers new maps and kept frames, at all hours and in every season.
 fn fingerprint(width: Size, height: Size) -> u64 {
   var hash: u64 = 0, time = Moment.from_seconds(1_797_850_000)
-  for gap in [1, 100, 1 << 40] {
-    (day, night) = (noise(width, height, gap, 1), noise(width, height, gap, 2))
+  for gap in [1, 100, all_opaque] {
+    (day, night) = (noise(width, height, 1, gap), noise(width, height, 2, gap))
     for _ in 0..8 {
       var frame = flightmap.shade(day, night, time).pixels
       for pixel in frame { hash = (hash.rotate_left(5) ^ u64(pixel)) *% 0x100_0000_01b3 }

@@ -2,20 +2,12 @@
 
 import flightmap { Place, Route, Side, SunEvent, SunEventKind, Waypoint, flight_view, sun_events }
 import ../src/helpers { is_at, utc }
+import ../test/samples { pacific }
 
 fn at(time: Str) -> Moment { utc("2027-06-21 {time}") }
 
 fn fix(time: Str, latitude: F64, longitude: F64, altitude: F64 = 0.0) -> Waypoint {
   Waypoint { time: at(time), latitude, longitude, altitude }
-}
-
-// The route of README.md's example.
-fn pacific() -> Route {
-  Route([
-    fix("08:00", 35.55, 139.78),
-    fix("08:25", 35.9, 143.0, 11_000.0),
-    fix("17:00", 38.6, -125.0, 11_000.0),
-  ])
 }
 
 fn passes(route: Route, time: Str, latitude: F64, longitude: F64) -> Bool {

@@ -5,6 +5,7 @@ import flightmap { Latitude, Place, Route, ScreenSide, View, Waypoint, flight_vi
 import random
 import ../src/framing
 import ../src/helpers { any_estimate, is_at, utc, waypoint }
+import ../test/samples { california, pacific, tokyo, top_of_climb }
 
 // Returns a route through some latitudes and longitudes, with an hour for each leg.
 fn through(places: [(F64, F64)]) -> Route {
@@ -39,16 +40,10 @@ fn shows(view: View, latitude: F64, longitude: F64, span: F64) -> Bool {
 }
 
 test "a Pacific flight is framed in one piece, with its bulge and no skipped waypoint" {
-  var plan: List<Waypoint> = [
-    waypoint("2027-06-21 08:00", 35.55, 139.78),
-    waypoint("2027-06-21 08:25", 35.9, 143.0, 11_000.0),
-    waypoint("2027-06-21 17:00", 38.6, -125.0, 11_000.0),
-  ]
-
-  view = framed(Route(plan))
+  view = framed(pacific())
   expect shows(view, 41.597, -172.61, 119.025)
-  plan.insert(2, waypoint("2027-06-21 08:25", -60.0, 0.0))
-  expect framed(Route(plan)) == view
+  skipped = waypoint("2027-06-21 08:25", -60.0, 0.0)
+  expect framed(Route([tokyo, top_of_climb, skipped, california])) == view
 }
 
 test "the view of Dubai to San Francisco slides from the pole, and so does its mirror image" {

@@ -1,17 +1,11 @@
 // Which plans a caller can make a route of, and what it's told of the others.
 
 import flightmap { Route, SunEventKind, Waypoint }
-
-const takeoff = Moment.from_seconds(1_813_564_800)  // 08:00 UTC on 21 June 2027.
+import ../test/samples { california, takeoff, tokyo, top_of_climb }
 
 fn fix(elapsed: Duration, latitude: F64, longitude: F64, altitude: F64 = 0.0) -> Waypoint {
   Waypoint { time: takeoff + elapsed, latitude, longitude, altitude }
 }
-
-// The waypoints of README.md's example.
-const tokyo = fix(0s, 35.55, 139.78)
-const top_of_climb = fix(25m, 35.9, 143.0, 11_000.0)
-const california = fix(9h, 38.6, -125.0, 11_000.0)
 
 fn announcements(route: Route) -> List<Text> {
   flightmap.sun_events(route).map(event => {

@@ -2,10 +2,11 @@
 
 import flightmap { Picture, Pixel, View, shade_view, shade_view_into }
 import ../src/globe
-import ../src/helpers { any_view, noise, utc }
+import ../src/helpers { any_view, utc }
 import ../src/plain
 import ../src/rows
 import ../src/sun
+import ../test/samples { noise }
 
 // Wide enough for several blocks, with every length of remainder.
 type Width = Int where 1 <= it <= 70
