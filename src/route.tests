@@ -1,10 +1,4 @@
-import ./helpers { utc, waypoint }
-
-fn Route.is_at(self, time: Str, latitude: F64, longitude: F64) -> Bool {
-  place = @place_at(utc(time)) else return false
-  miss = globe.up_at(place.latitude, place.longitude).angle_to(globe.up_at(latitude, longitude))
-  miss.to_degrees() < 0.01
-}
+import ./helpers { is_at, utc, waypoint }
 
 test "the aircraft is at each waypoint on time, and nowhere outside the flight" {
   route = Route([
@@ -13,9 +7,9 @@ test "the aircraft is at each waypoint on time, and nowhere outside the flight" 
     waypoint("2027-01-07 18:00", 40.6, -73.8),
   ])
 
-  expect route.is_at("2027-01-07 10:00", 51.5, -0.5)
-  expect route.is_at("2027-01-07 13:00", 56.0, -30.0)
-  expect route.is_at("2027-01-07 18:00", 40.6, -73.8)
+  expect is_at(route.place_at(utc("2027-01-07 10:00")), 51.5, -0.5)
+  expect is_at(route.place_at(utc("2027-01-07 13:00")), 56.0, -30.0)
+  expect is_at(route.place_at(utc("2027-01-07 18:00")), 40.6, -73.8)
   expect route.place_at(route.departure() - 1us) is none
   expect route.place_at(route.arrival() + 1us) is none
 }
@@ -26,23 +20,23 @@ test "a leg takes the short way across the date line" {
     waypoint("2027-01-07 14:00", 0.0, each(-170.0, 190.0)),
   ])
 
-  expect route.is_at("2027-01-07 11:00", 0.0, 175.0)
-  expect route.is_at("2027-01-07 12:00", 0.0, 180.0)
-  expect route.is_at("2027-01-07 13:00", 0.0, -175.0)
+  expect is_at(route.place_at(utc("2027-01-07 11:00")), 0.0, 175.0)
+  expect is_at(route.place_at(utc("2027-01-07 12:00")), 0.0, 180.0)
+  expect is_at(route.place_at(utc("2027-01-07 13:00")), 0.0, -175.0)
 }
 
 test "a leg can go over a pole" {
   route =
     Route([waypoint("2027-01-07 10:00", 70.0, 20.0), waypoint("2027-01-07 14:00", 70.0, -160.0)])
-  expect route.is_at("2027-01-07 12:00", 90.0, 0.0)
-  expect route.is_at("2027-01-07 13:00", 80.0, -160.0)
+  expect is_at(route.place_at(utc("2027-01-07 12:00")), 90.0, 0.0)
+  expect is_at(route.place_at(utc("2027-01-07 13:00")), 80.0, -160.0)
 }
 
 test "an aircraft that stands still has no heading" {
   route =
     Route([waypoint("2027-01-07 10:00", -17.0, 180.0), waypoint("2027-01-07 14:00", -17.0, -180.0)])
   expect route.pieces[0].leg.left is none
-  expect route.is_at("2027-01-07 12:00", -17.0, 180.0)
+  expect is_at(route.place_at(utc("2027-01-07 12:00")), -17.0, 180.0)
 }
 
 test "new arrivals cut a route into more pieces, and leave its legs alone" {

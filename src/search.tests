@@ -1,7 +1,6 @@
 import random
 import ./events { SunEventKind }
-import ./globe { Latitude }
-import ./helpers { any_estimate, utc, waypoint }
+import ./helpers { WildPoint, any_estimate, utc, waypoint, wild_waypoints }
 import ./instant { Instant }
 import ./plan { Waypoint }
 import ./route { Route, sun_events }
@@ -183,21 +182,13 @@ fn expect_to_stay_smooth(plan: Route, seed: u32) {
   }
 }
 
-// The legs last from a microsecond to 48 hours, with any floats as their longitudes and altitudes.
 test "any route is as smooth as the proof of the search supposes" (
   start: Moment,
-  points: List<(u8, Latitude, F64, F64)>,
+  points: List<WildPoint>,
   seed: u32,
 ) {
-  var time = start, waypoints = List<Waypoint>()
-  for (gap, latitude, longitude, altitude) in points {
-    if not (longitude.is_finite() and altitude.is_finite()) { continue }
-    time = min(time + (1 + Int(gap).pow(5) / 6) * 1us, start + 48h)
-    waypoints.push(Waypoint { time, latitude, longitude, altitude })
-    if time == start + 48h { break }
-  }
-
-  flight = Route(waypoints) catch _ { return }
+  finite = points.filter(((_, _, east, altitude)) => east.is_finite() and altitude.is_finite())
+  flight = Route(wild_waypoints(start, finite)) catch _ { return }
   expect_to_stay_smooth(flight, seed)
 }
 

@@ -1,14 +1,10 @@
 // Gives routes new arrival times, as a caller would.
 
 import flightmap { Place, Route, Side, SunEvent, SunEventKind, Waypoint, flight_view, sun_events }
-import ../src/helpers { is_at, utc }
+import ../src/helpers { is_at, utc, waypoint }
 import ../test/samples { pacific }
 
 fn at(time: Str) -> Moment { utc("2027-06-21 {time}") }
-
-fn fix(time: Str, latitude: F64, longitude: F64, altitude: F64 = 0.0) -> Waypoint {
-  Waypoint { time: at(time), latitude, longitude, altitude }
-}
 
 fn passes(route: Route, time: Str, latitude: F64, longitude: F64) -> Bool {
   is_at(route.place_at(at(time)), latitude, longitude, 0.001)
@@ -68,8 +64,11 @@ test "before the departure, the whole flight is stretched from there" {
 }
 
 test "a delay right at a waypoint brings a sunset that the plan didn't have" {
-  plan =
-    Route([fix("18:30", 51.47, -0.45), fix("19:00", 50.2, 1.1, 7000.0), fix("19:30", 49.01, 2.55)])
+  plan = Route([
+    waypoint("2027-06-21 18:30", 51.47, -0.45),
+    waypoint("2027-06-21 19:00", 50.2, 1.1, 7000.0),
+    waypoint("2027-06-21 19:30", 49.01, 2.55),
+  ])
   expect sun_events(plan) == []
   expect sun_events(plan.with_arrival(at("19:00"), at("20:15"))) is [event]
     and happens(event, :sunset, at("20:06") + 20s)
@@ -106,7 +105,11 @@ test "an estimate with an earlier now is accepted, and may move the aircraft" {
 }
 
 test "a delay at the gate stretches the wait there, and doesn't move the departure" {
-  plan = Route([fix("08:00", 51.47, -0.45), fix("09:00", 51.47, -0.45), fix("10:00", 49.01, 2.55)])
+  plan = Route([
+    waypoint("2027-06-21 08:00", 51.47, -0.45),
+    waypoint("2027-06-21 09:00", 51.47, -0.45),
+    waypoint("2027-06-21 10:00", 49.01, 2.55),
+  ])
   route = plan.with_arrival(at("08:30"), at("13:00"))
   expect route.departure() == at("08:00")
   expect passes(route, "10:00", 51.47, -0.45) and passes(route, "11:30", 50.25, 1.089)
@@ -121,11 +124,11 @@ test "a new arrival may be 48 hours after the departure, and not a microsecond m
 // Its airports are opposite each other, so it would have no path without the waypoints in between.
 test "a flight that's squeezed into microseconds keeps its path, and can be stretched back" {
   plan = Route([
-    fix("08:00", 10.0, 20.0),
-    fix("08:01", 10.1, 20.0),
-    fix("13:00", 60.0, 90.0),
-    fix("17:00", 0.0, 150.0),
-    fix("23:00", -10.0, -160.0),
+    waypoint("2027-06-21 08:00", 10.0, 20.0),
+    waypoint("2027-06-21 08:01", 10.1, 20.0),
+    waypoint("2027-06-21 13:00", 60.0, 90.0),
+    waypoint("2027-06-21 17:00", 0.0, 150.0),
+    waypoint("2027-06-21 23:00", -10.0, -160.0),
   ])
 
   now = each(at("08:00"), at("10:00"), at("13:00"))

@@ -1,9 +1,9 @@
 // Compares generated flights with a slow model, which looks out of the window every second. It
 // shares only the sun's position with the package, and uses a navigator's formulas for the rest.
 
-import flightmap { Latitude, Place, Route, SunEvent, SunEventKind, Waypoint }
+import flightmap { Place, Route, SunEvent, SunEventKind, Waypoint }
 import random
-import ../src/helpers { any_estimate }
+import ../src/helpers { WildPoint, any_estimate, wild_waypoints }
 
 // Returns up to four legs anywhere on Earth, in any season, from a crawl to faster than the sun.
 fn any_flight(seed: u32) -> List<Waypoint> {
@@ -225,18 +225,8 @@ test "the aircraft is where the model puts it, all along every leg" (seed: u32) 
   }
 }
 
-// The legs last from a microsecond to 48 hours, with any floats as their longitudes and altitudes.
-test "any waypoints are refused, or give events that alternate" (
-  points: List<(u8, Latitude, F64, F64)>,
-) {
-  var time = Moment.epoch(), waypoints = List<Waypoint>()
-  for (gap, latitude, longitude, altitude) in points {
-    time = min(time + (1 + Int(gap).pow(5) / 6) * 1us, Moment.epoch() + 48h)
-    waypoints.push(Waypoint { time, latitude, longitude, altitude })
-    if time == Moment.epoch() + 48h { break }
-  }
-
-  route = Route(waypoints) catch _ { return }
+test "any waypoints are refused, or give events that alternate" (points: List<WildPoint>) {
+  route = Route(wild_waypoints(Moment.epoch(), points)) catch _ { return }
   events = flightmap.sun_events(route)
   for at in 1..events.size {
     expect events[at].kind != events[at - 1].kind and events[at].time > events[at - 1].time
