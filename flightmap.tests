@@ -27,9 +27,9 @@ test "the map comes with the events that are still ahead" {
     (flight.arrival() + 1h, 2),
   )
 
-  view = render(day, night, now, flight)
-  expect view.map == shade(day, night, now)
-  expect view.upcoming == all[passed..]
+  shown = render(day, night, now, flight)
+  expect shown.map == shade(day, night, now)
+  expect shown.upcoming == all[passed..]
 }
 
 test "pictures of different sizes are refused" {

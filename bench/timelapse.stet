@@ -56,8 +56,8 @@ fn fly(
     now = route.departure() + at * step * 1m
     began = Clock.monotonic()
     if at % 2 == 0 {
-      view = flightmap.render(day, night, now, route)
-      totals.show(view.map.pixels, view.upcoming, at)
+      shown = flightmap.render(day, night, now, route)
+      totals.show(shown.map.pixels, shown.upcoming, at)
     } else {
       flightmap.shade_into(edit frame, day, night, now)
       totals.show(frame, flightmap.sun_events(route).filter(event => event.time >= now), at)

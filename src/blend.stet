@@ -13,11 +13,17 @@ pub const edges = stop_sines()
 pub const full_night = edges[0]
 pub const full_day = edges[stops.size - 1]
 
-// One number of a stop, as a straight line in the sine for each band between two stops. Eight F32s
-// fill a vector, so every lane finds its own band's line in a single shuffle.
-data Ramp { starts: [F32; 8], slopes: [F32; 8] }
+// Twilight has a band between each stop and the next.
+const band_count = stops.size - 1
 
-pub type Band = u32 where it < 8
+pub type Band = u32 where it < band_count
+
+// A table of stops or bands is padded to this size. Eight F32s fill a vector, so every lane finds
+// its own band's entry in a single shuffle.
+const table_size = 8
+
+// One number of a stop, as a straight line in the sine for each band.
+data Ramp { starts: [F32; table_size], slopes: [F32; table_size] }
 
 const night_ramp = ramp_of(stop => stop.night)
 const day_ramps = color_ramps(stop => stop.day)
@@ -29,17 +35,17 @@ const placed_glow_ramps =
 // Whether the night picture has any part in each band.
 pub const has_night = bands_with_night()
 
-fn bands_with_night() -> [Bool; 8] {
-  var found = [false; 8]
-  for band in 0..8 {
+fn bands_with_night() -> [Bool; table_size] {
+  var found = [false; table_size]
+  for band in 0..band_count {
     found[band] = night_ramp.starts[band] != 0.0 or night_ramp.slopes[band] != 0.0
   }
 
   found
 }
 
-fn stop_sines() -> [F32; 8] {
-  var sines = [F32(0); 8]
+fn stop_sines() -> [F32; table_size] {
+  var sines = [F32(0); table_size]
   for at, stop in stops { sines[at] = F32(stop.sine()) }
   sines
 }
@@ -53,8 +59,8 @@ fn color_ramps(colors: fn(Stop) -> [F64; 3]) -> [Ramp; 3] {
 }
 
 fn ramp_of(value: fn(Stop) -> F64) -> Ramp {
-  var ramp = Ramp { starts: [0.0; 8], slopes: [0.0; 8] }
-  for band in 0..stops.size - 1 {
+  var ramp = Ramp { starts: [0.0; table_size], slopes: [0.0; table_size] }
+  for band in 0..band_count {
     (low, high) = (stops[band], stops[band + 1])
     slope = (value(high) - value(low)) / (high.sine() - low.sine())
     ramp.slopes[band] = F32(slope)
@@ -94,8 +100,6 @@ inline fn twilight_pixel(day: u32, night: u32, sine: F32) -> u32 {
 
 // The same as `band_of(sine) == band`, for a sine that's in twilight, and false for any other.
 pub inline fn is_in_band(sine: F32, band: Band) -> Bool {
-  require band < 7
-
   is_above = if band == 0 { not (sine <= full_night) } else { sine >= edges[band] }
   is_above & (not (sine >= edges[band + 1]))
 }
@@ -140,7 +144,7 @@ inline fn placed_color(
 
 inline fn band_of(sine: F32) -> Band {
   var band: u32 = 0
-  for stop in 1..stops.size - 1 {
+  for stop in 1..band_count {
     band = if sine >= edges[stop] { u32(stop) } else { band }
   }
 

@@ -61,14 +61,14 @@ spec fn is_smooth(pieces: [Piece]) -> Bool {
 spec fn is_smooth_piece(piece: Piece) -> Bool {
   opaque
 
-  every span: Span {
-    if span.is_in(piece) { moves_smoothly(piece, span) }
+  every times: ThreeTimes {
+    if times.are_in(piece) { moves_smoothly(piece, times) }
   }
 }
 
-data Span { first: Moment, middle: Moment, last: Moment }
+data ThreeTimes { first: Moment, middle: Moment, last: Moment }
 
-fn Span.is_in(self, piece: Piece) -> Bool {
+fn ThreeTimes.are_in(self, piece: Piece) -> Bool {
   piece.start.moment <= @first <= @middle <= @last <= piece.end.moment
 }
 
@@ -77,15 +77,15 @@ const turning_speed = 360.5 / 86_400.0  // At most, in degrees a second.
 
 // The sun's height changes no faster than the Earth turns and the aircraft travels, and the horizon
 // dips only one way.
-fn moves_smoothly(piece: Piece, span: Span) -> Bool {
-  (first, middle) = (sky_at(piece, span.first), sky_at(piece, span.middle))
-  last = sky_at(piece, span.last)
+fn moves_smoothly(piece: Piece, times: ThreeTimes) -> Bool {
+  (first, middle) = (sky_at(piece, times.first), sky_at(piece, times.middle))
+  last = sky_at(piece, times.last)
   (0.0 <= piece.leg.arc <= 4.0
       and first.is_in_range()
       and middle.is_in_range()
       and last.is_in_range())
     and (middle.height - first.height).abs()
-      <= (turning_speed + ground_speed(piece)) * (span.middle - span.first).float_seconds()
+      <= (turning_speed + ground_speed(piece)) * (times.middle - times.first).float_seconds()
         + rounding
     and (middle.dip - first.dip).abs() <= (last.dip - first.dip).abs() + rounding
 }

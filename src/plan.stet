@@ -15,6 +15,8 @@ pub data Waypoint {
 pub type RouteError =
   | too_few_waypoints
   | bad_position(Int)
+  // This means earlier than the one before, since an equal time is allowed. Callers use the name,
+  // so it stays.
   | time_not_later(Int)
   | opposite_side_of_earth(Int)
   | too_long(Int)

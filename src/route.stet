@@ -11,7 +11,7 @@ import ./piece {
   Piece, Progress, is_flight, is_flown, one_piece_joins, part_way, pieces_are_in_order,
 }
 import ./plan { RouteError, Waypoint, longest_flight }
-import ./search { fit_flight, is_seen, search }
+import ./search { are_events_along, is_seen, search }
 import ./sun
 import ./windows
 
@@ -24,7 +24,7 @@ pub type Route {
   claim is_flight(@pieces)
   claim @pieces[@pieces.size - 1].end.moment - @pieces[0].start.moment <= 48h
   claim identical(@known_events, search(@pieces))
-  claim fit_flight(@known_events, @pieces)
+  claim are_events_along(@known_events, @pieces)
 
 pub fn Route.new(waypoints: [Waypoint]) -> Route fails RouteError {
   spec kept = plan.unskipped(waypoints)

@@ -4,7 +4,7 @@ part of route
 
 // They're what a new search would find, and all that it claims is true of them.
 pub spec fn are_events_of(events: [SunEvent], route: Route) -> Bool {
-  identical(events, search(route.pieces)[..]) and fit_flight(events, route.pieces)
+  identical(events, search(route.pieces)[..]) and are_events_along(events, route.pieces)
 }
 
 // Returns the whole flight's sunrises and sunsets, each within a second after it happens.
@@ -33,7 +33,7 @@ pub proof fn sun_is_on_the_reported_side(flight: Route, from: Waypoint, to: Wayp
 
 // A passenger is told no side just when the two waypoints are under 100 meters apart. That goes for
 // every piece of the way between them, however short new arrival times have cut it.
-pub proof fn only_a_parked_aircraft_has_no_window(flight: Route, from: Waypoint, to: Waypoint) {
+pub proof fn only_close_waypoints_have_no_window(flight: Route, from: Waypoint, to: Waypoint) {
   claim every event in flight.known_events {
     every piece in flight.pieces {
       if piece.leg.is_between(from, to) and piece.start.moment < event.time <= piece.end.moment {

@@ -1,6 +1,7 @@
 import random
 import ./blend { edges }
 import ./plain
+import ./twilight { stops }
 import ../test/samples { any_pixels }
 
 test "any colors are within one level of the plain blend, all through twilight" (
@@ -21,7 +22,7 @@ test "any colors are within one level of the plain blend, all through twilight" 
 fn any_sines(edit rng: random.Rng, width: Size) -> List<F32> {
   var sines = List<F32>()
   while sines.size < width {
-    edge = edges[rng.below(7)]
+    edge = edges[rng.below(stops.size)]
     first = [edge, edge.nextafter(-1.0), edge.nextafter(1.0), F32(rng.float() - 0.6)][rng.below(4)]
     step = if rng.below(3) == 0 { F32(0) } else { F32((rng.float() - 0.5) / 100.0) }
     for k in 0..=rng.below(50) { sines.push(first + step * F32(k)) }

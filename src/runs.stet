@@ -115,7 +115,7 @@ inline fn blend_run(
   start: Size,
   band: Band,
 ) -> Size {
-  require day.size == out.size, night.size == out.size, cosines.size == out.size, band < 6
+  require day.size == out.size, night.size == out.size, cosines.size == out.size
   require start + lanes <= out.size
 
   claim start <= result <= out.size

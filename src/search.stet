@@ -35,7 +35,7 @@ internal spec fn is_seen(event: SunEvent, piece: Piece) -> Bool {
 // All that the search claims, in a form that a route can claim of the events that it keeps. They
 // alternate, within the flight. A flight that leaves in the sun has a sunset first, and one that
 // lands in it a sunrise last. Each event is what's seen at its time, and none is missed.
-internal spec fn fit_flight(events: [SunEvent], pieces: [Piece]) -> Bool {
+internal spec fn are_events_along(events: [SunEvent], pieces: [Piece]) -> Bool {
   require pieces.size > 0
 
   (first_piece, last_piece) = (pieces[0], pieces[pieces.size - 1])
@@ -61,7 +61,7 @@ internal fn search(pieces: [Piece]) -> List<SunEvent> {
   spec departs_in_sun = clearance_at(pieces[0], pieces[0].start.moment) > 0.0
 
   claim terminates
-  claim fit_flight(result, pieces)
+  claim are_events_along(result, pieces)
 
   proof pieces_are_in_order(pieces)
   var events = List<SunEvent>(), time = pieces[0].start.moment

@@ -166,8 +166,8 @@ fn expect_to_be_smooth(pieces: [Piece], seed: u32) {
       }
 
       middle = min(first + gaps[1], piece.end.moment)
-      span = Span { first, middle, last: min(middle + gaps[2], piece.end.moment) }
-      expect span.is_in(piece) and moves_smoothly(piece, span)
+      times = ThreeTimes { first, middle, last: min(middle + gaps[2], piece.end.moment) }
+      expect times.are_in(piece) and moves_smoothly(piece, times)
     }
   }
 }

@@ -1,4 +1,4 @@
-// Shades views as a caller would, and compares them with the ticket's cases and the plain version.
+// Shades views as a caller would, and compares them with known pixels and the plain version.
 
 import flightmap { Picture, Pixel, View, shade_view, shade_view_into }
 import ../src/globe

@@ -183,7 +183,7 @@ proof fn channel_is_rounding(day: u32, night: u32, sine: F32, exact: F64, zone: 
 proof fn band_is_found(sine: F32) {
   require full_night < sine < full_day
 
-  claim band_of(sine) < day_zone - 1 and is_fast_zone(sine, band_of(sine) + 1)
+  claim is_fast_zone(sine, band_of(sine) + 1)
 }
 
 spec fn Mix.is_near(self, other: Mix) -> Bool {
@@ -223,7 +223,7 @@ spec fn are_near_weights(lit: F32, dark: F32, glow: F32, mix: Mix, color: Int) -
 }
 
 proof fn ramps_are_near(sine: F32, band: Band, exact: F64, zone: Int, color: Int) {
-  require band < day_zone - 1, 0 <= color < 3
+  require 0 <= color < 3
   require is_near_sine(sine, exact), is_fast_zone(sine, band + 1), is_plain_zone(exact, zone)
 
   claim are_near_weights(

@@ -17,7 +17,7 @@ spec fn keeps_alpha(day: u32, night: u32, band: Band) -> Bool {
 }
 
 pub proof fn run_pixel_is_shaded(pixel: u32, day: u32, night: u32, sine: F32, band: Band) {
-  require band < 6, is_in_band(sine, band), is_run_pixel(pixel, day, night, sine, band)
+  require is_in_band(sine, band), is_run_pixel(pixel, day, night, sine, band)
 
   claim is_shaded(pixel, day, night, sine)
 
@@ -36,7 +36,7 @@ pub proof fn run_pixel_is_shaded(pixel: u32, day: u32, night: u32, sine: F32, ba
 }
 
 proof fn night_adds_nothing(day: u32, night: u32, sine: F32, band: Band) {
-  require band < 6, not has_night[band], sine.abs() <= 1.0
+  require not has_night[band], sine.abs() <= 1.0
 
   claim colors_in_band(day, night, sine, band, true) == colors_in_band(day, night, sine, band)
 
@@ -50,7 +50,7 @@ proof fn night_adds_nothing(day: u32, night: u32, sine: F32, band: Band) {
 }
 
 proof fn alpha_is_kept(day: u32, night: u32, sine: F32, band: Band) {
-  require band < 6, sine.abs() <= 1.0, keeps_alpha(day, night, band)
+  require sine.abs() <= 1.0, keeps_alpha(day, night, band)
 
   claim alpha_in_band(day, night, sine, band) == day >> 24
 

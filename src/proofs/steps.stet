@@ -54,7 +54,7 @@ proof fn stays_on_track(pieces: [Piece], at: Int, time: Moment) {
     prove meet_smoothly(pieces[at - 1], pieces[at])
     prove identical(clearance_seen(pieces, at - 1, time), clearance_at(pieces[at - 1], time))
   } else {
-    prove moves_smoothly(pieces[at], Span { first: time, middle: time, last: time })
+    prove moves_smoothly(pieces[at], ThreeTimes { first: time, middle: time, last: time })
     clearance_is_finite(sky_at(pieces[at], time))
   }
 }
@@ -124,7 +124,7 @@ proof fn long_step_is_steady(piece: Piece, from: Moment, clearance: F64, seconds
     if from <= time <= to { (clearance_at(piece, time) > 0.0) == (clearance > 0.0) }
   } by {
     (first, middle) = (sky_at(piece, from), sky_at(piece, time))
-    prove moves_smoothly(piece, Span { first: from, middle: time, last: to })
+    prove moves_smoothly(piece, ThreeTimes { first: from, middle: time, last: to })
     clearance_is_in_range(first, clearance)
     speed_is_in_range(piece)
     step_uses_its_allowance(allowance, ground_speed(piece), seconds, time - from)

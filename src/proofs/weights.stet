@@ -46,7 +46,7 @@ spec fn weight_at(stop: Int, weight: Weight, color: Int) -> F64 {
 }
 
 spec fn line_of(band: Int, weight: Weight, color: Int) -> Line {
-  require 0 <= band < day_zone - 1, 0 <= color < 3
+  require 0 <= band < band_count, 0 <= color < 3
 
   ramp = match weight {
     :day => day_ramps[color]
@@ -85,7 +85,7 @@ spec fn is_near_weight(fast: F64, wanted: F64, most: F64, unit: F64) -> Bool {
 }
 
 proof fn ramp_is_near(sine: F32, band: Int, exact: F64, zone: Int, weight: Weight, color: Int) {
-  require 0 <= band < day_zone - 1, 0 <= color < 3
+  require 0 <= band < band_count, 0 <= color < 3
   require is_near_sine(sine, exact), is_fast_zone(sine, band + 1), is_plain_zone(exact, zone)
 
   spec line = line_of(band, weight, color)
@@ -199,11 +199,11 @@ proof fn ends_are_the_pictures(weight: Weight, color: Int) {
 }
 
 proof fn line_fits(band: Int, weight: Weight, color: Int) {
-  require 0 <= band < day_zone - 1, 0 <= color < 3
+  require 0 <= band < band_count, 0 <= color < 3
 
   claim line_of(band, weight, color).fits()
 
-  prove every at in 0..day_zone - 1 {
+  prove every at in 0..band_count {
     every hue in 0..3 {
       line_of(at, :day, hue).fits()
         and line_of(at, :night, hue).fits()
