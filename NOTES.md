@@ -41,8 +41,10 @@ None.
 ### Sunrises and sunsets
 - The horizon is at sea level, with no mountains or clouds. Below sea level it doesn't dip.
 - An event's time is within a second after the model's sun crosses the horizon. A sun that's already
-  up at departure isn't reported as a sunrise.
+  up at departure isn't reported as a sunrise. The seconds are counted afresh from each waypoint, and
+  from where a new arrival took effect.
 - A sun that's exactly ahead or behind is reported on the right.
+- Rounding may decide whether waypoints that are right at 100 meters apart have a window.
 - An event right at a waypoint has the window of the leg that ends there.
 
 ### Views
