@@ -32,7 +32,13 @@ pub fn upcoming(events: [SunEvent], now: Moment) -> List<SunEvent> {
   claim identical(result, events.filter(event => event.time >= now))
 
   first = events.find_where(event => event.time >= now) else events.size
-  prove every event in events[..first] { event.time < now }
-  prove every event in events[first..] { event.time >= now }
+
+  // The events are in order of time, so the filter drops those before `first` and keeps the rest.
+  proof {
+    filter_none(events[..first], event => event.time >= now)
+    filter_all(events[first..], event => event.time >= now)
+    filter_join(events[..first], events[first..], event => event.time >= now)
+  }
+
   copy events[first..]
 }
