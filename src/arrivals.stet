@@ -143,10 +143,6 @@ pub proof fn new_arrival_keeps_the_airport(route: Route, now: Moment, arrival: M
     (last, next_last) = (route.pieces[route.pieces.size - 1], next.pieces[next.pieces.size - 1])
     prove identical(next_last.leg, last.leg)
       and identical(next_last.end_progress, last.end_progress)
-    prove identical(
-      next_last.leg.up_after(next_last.end_progress),
-      last.leg.up_after(last.end_progress),
-    )
     lands_where_its_pieces_end(route)
     lands_where_its_pieces_end(next)
   }

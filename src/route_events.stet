@@ -42,6 +42,8 @@ pub proof fn only_close_waypoints_have_no_window(flight: Route, from: Waypoint, 
     }
   } by {
     prove is_seen(event, piece)
+
+    // So the event has the window that `window_at` gives.
     windows.window_is_right(piece, event.time, from, to)
   }
 }

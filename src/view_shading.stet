@@ -153,11 +153,6 @@ fn shade_strip(
       }
     } else {
       strip[done..done + width].fill(0)
-      prove every x in 0..width {
-        is_view_pixel(0, day, night, view, row * width + x, overhead)
-      } by {
-        blank_pixel_fits_the_view(day, night, view, x, row, overhead)
-      }
     }
 
     (done, row) = (done + width, row + 1)

@@ -26,6 +26,7 @@ proof fn row_is_shaded(
   claim every x in 0..day.width {
     is_map_pixel(pixels[x], day, night, row * day.width + x, overhead)
   } by {
+    // The index gives back its row and column.
     prove (row * day.width + x) / day.width == row and (row * day.width + x) % day.width == x
     pixel_fits_the_map(pixels[x], day, night, row * day.width + x, overhead)
   }

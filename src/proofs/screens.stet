@@ -29,20 +29,6 @@ proof fn pixel_fits_the_view(
   }
 }
 
-proof fn blank_pixel_fits_the_view(
-  day: Picture,
-  night: Picture,
-  view: View,
-  column: Size,
-  row: Size,
-  overhead: Place,
-) {
-  require are_usable(day, night), column < view.width, row < view.height
-  require not (-90.0 <= view.latitude_of(row) <= 90.0)
-
-  claim is_view_pixel(0, day, night, view, row * view.width + column, overhead)
-}
-
 proof fn index_is_undone(view: View, column: Size, row: Size) {
   require column < view.width, row < view.height
 
