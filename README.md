@@ -128,8 +128,8 @@ NOTES.md has the finer points, such as ties and rounding.
 ### New arrival times
 
 - After `route = route.with_arrival(now, arrival)`, the flight is as it was up to `now`. The rest
-  follows the same path at the same altitudes, stretched or squeezed evenly in time. The departure
-  never moves, so a late departure needs a new plan.
+  follows the same path at the same altitudes, stretched or squeezed evenly in time, from the
+  departure if it hasn't left yet. The departure never moves, so a late departure needs a new plan.
 - It's refused with an `ArrivalError`: `already_landed` from the old arrival on, `too_early` unless the
   new one is after both `now` and the departure, and `too_long` if it's over 48 hours after the
   departure.
@@ -142,7 +142,7 @@ NOTES.md has the finer points, such as ties and rounding.
 
 - A view has a screen of 1 to 16,384 pixels a side, a center, and a span of 0.1° to 360° of longitude.
   Anything else is refused with a `ViewError`. North is up, a pixel covers as many degrees down as
-  across, and the date line leaves no seam.
+  across, and the date line leaves no seam. You can read its span as `view.span`.
 - A view that would pass a pole slides until its edge is there, and `view.center` is its center after
   sliding. One that's taller than the world is centered on the equator, and is transparent black
   beyond the poles.
@@ -159,7 +159,7 @@ NOTES.md has the finer points, such as ties and rounding.
 
 ## Speed
 
-These are the mean times of a frame on four cores with AVX-512. One core takes about three times as
+These are the mean times of a frame on four cores with AVX-512. One core takes two to five times as
 long, and AVX2 about half as long again. The views are from pictures of 4096 × 2048 on a slower
 machine, and finer pictures take longer. To time your own, `stet build` the programs in bench/.
 
